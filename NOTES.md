@@ -1,0 +1,14 @@
+# Notes
+
+## Open questions about the spec
+- **Do results fade with time, or with traffic?** With traffic: each reported attempt makes the earlier ones for that peer and size count for less. That needs no clock, and one setting suits both a message a minute and thousands a second. But a peer that goes quiet keeps its old rates until it's used again.
+- **May a sample take the room of the best mode?** Yes. When the allowance can't hold both, the sample goes first and the rest of the chain is whatever still fits, which may be nothing. Otherwise a sender whose allowance is always tight could never find a better mode.
+- **What if not even one attempt fits the allowance?** The message is refused. It gets neither an empty chain nor one that runs over.
+
+## Rules that must always hold
+1. A chain never takes longer than my message's allowance, even if every attempt in it fails.
+2. My message gets a chain whenever one attempt in some mode would fit.
+3. Unless it's a sample, my message goes out first in the mode with the best useful throughput, of those that fit.
+4. No more than the share of messages that I chose are samples.
+5. A mode is never sampled if even perfect delivery wouldn't beat the current best.
+6. Only the attempts that I report are counted, each once, and only for their own peer, size and mode.
