@@ -5,8 +5,13 @@ pub module
 
 must only panic explicitly
 
+import ./core/history
 import ./core/modes
 
 pub type Mode = modes.Mode
 pub type BitsPerSecond = modes.BitsPerSecond
 pub type Overhead = modes.Overhead
+pub type Memory = history.Memory
+pub type Outcome = history.Outcome
+pub type Stats = history.Stats
+pub type PartsPerMillion = history.PartsPerMillion
