@@ -5,7 +5,7 @@ pub module
 
 must only panic explicitly
 
-import ./core/history
+import ./core/history { History, is_counted }
 import ./core/modes
 
 pub type Mode = modes.Mode
@@ -15,3 +15,92 @@ pub type Memory = history.Memory
 pub type Outcome = history.Outcome
 pub type Stats = history.Stats
 pub type PartsPerMillion = history.PartsPerMillion
+
+pub data Options {
+  // About how many of a link's latest attempts its rates are based on. A shorter memory follows
+  // changes sooner, and a longer one is steadier.
+  memory: Memory = 50,
+  // The largest size in each size class, in bytes. Larger messages share one more class.
+  size_limits: List<Size> = [16, 64, 256, 1024, 4096, 16_384, 65_536],
+}
+
+pub type Problem = no_modes | unknown_mode(Int)
+
+Problem is Shown {
+  fn text(self) -> Text {
+    match self {
+      :no_modes => "a ladder needs at least one mode"
+      :unknown_mode(mode) => "the ladder has no mode {mode}"
+    }
+  }
+}
+
+// All that's known about one peer and one size class.
+type Link { history: History }
+
+// A mode is named by its position in `modes`. Each peer's links are keyed by their size class.
+pub type Ladder<Peer: Key + Copy + Owned> {
+  pub readonly modes: List<Mode>,
+  pub readonly options: Options,
+  peers: Map<Peer, Map<Int, Link>>,
+}
+  claim every _, links in @peers {
+    every _, link in links { link.history.mode_count() == @modes.size }
+  }
+
+// The modes can be listed in any order.
+pub fn Ladder.new(modes: [Mode], take options: Options = Options {}) -> Ladder<Peer> fails Problem {
+  claim fails == modes.is_empty()
+
+  if modes.is_empty() { fail :no_modes }
+  Ladder { modes: copy modes, options, peers: Map() }
+}
+
+// Counts one attempt that was really made, to send `size` bytes to the peer in this mode.
+pub fn Ladder.report(edit self, peer: Peer, size: Size, mode: Int, outcome: Outcome) fails Problem {
+  claim fails == not (0 <= mode < @modes.size)
+  claim if fails { identical(self, old self) }
+  claim if succeeds {
+    is_counted((old self).stats_of(peer, size, mode), outcome, @stats_of(peer, size, mode))
+  }
+
+  claim every other_peer: Peer, other_size: Size, other_mode: Int {
+    (other_peer == peer and @size_class(other_size) == @size_class(size) and other_mode == mode)
+      or @stats_of(other_peer, other_size, other_mode)
+        == (old self).stats_of(other_peer, other_size, other_mode)
+  }
+
+  if not (0 <= mode < @modes.size) { fail :unknown_mode(mode) }
+  class = @size_class(size)
+  edit links = @peers.get_or_insert_by(peer, () => Map())
+  edit link = links.get_or_insert_by(class, () => Link { history: History.new(@modes.size) })
+  link.history.record(mode, outcome, @options.memory)
+}
+
+// Returns what's known of a mode, for this peer and messages of about this size.
+pub fn Ladder.stats(self, peer: Peer, size: Size, mode: Int) -> Stats fails Problem {
+  claim fails == not (0 <= mode < @modes.size)
+  claim if succeeds { result == @stats_of(peer, size, mode) }
+
+  if not (0 <= mode < @modes.size) { fail :unknown_mode(mode) }
+  link = @link(peer, size) else return Stats {}
+  link.history.stats(mode)
+}
+
+// Sizes with the same class share their success rates.
+pub fn Ladder.size_class(self, size: Size) -> Int {
+  @options.size_limits.count(limit => size > limit)
+}
+
+fn Ladder.link(self, peer: Peer, size: Size) -> read Link? {
+  links = try @peers.get(peer)
+  links.get(@size_class(size))
+}
+
+pub spec fn Ladder.stats_of(self, peer: Peer, size: Size, mode: Int) -> Stats {
+  if @link(peer, size) is some(link) and 0 <= mode < link.history.mode_count() {
+    link.history.stats(mode)
+  } else {
+    Stats {}
+  }
+}

@@ -1,0 +1,47 @@
+const slow = 0
+const medium = 1
+const fast = 2
+
+// An attempt to send 1000 bytes takes 9 ms, 3 ms and 2 ms.
+const three_modes: List<Mode> = [
+  Mode { bits_per_second: 1_000_000, overhead: 1ms },
+  Mode { bits_per_second: 4_000_000, overhead: 1ms },
+  Mode { bits_per_second: 8_000_000, overhead: 1ms },
+]
+
+test "a ladder needs a mode" {
+  expect Ladder<Text>.new([]) fails :no_modes
+  expect "{Problem.no_modes}" == "a ladder needs at least one mode"
+}
+
+test "a report counts only for its own peer, size class and mode" {
+  var ladder = Ladder<Text>.new(three_modes)
+  ladder.report("buoy", 1000, fast, :delivered)
+  counted = Stats { attempts: 1, deliveries: 1, success_ppm: 1_000_000 }
+  expect ladder.stats("buoy", each(257, 1000, 1024), fast) == counted
+  expect ladder.stats("buoy", each(256, 1025), fast) == Stats {}
+  expect ladder.stats("buoy", 1000, each(slow, medium)) == Stats {}
+  expect ladder.stats("mast", 1000, fast) == Stats {}
+}
+
+test "a mode that isn't listed is refused" {
+  var ladder = Ladder<Text>.new(three_modes)
+  mode = each(-1, 3)
+  expect ladder.report("buoy", 1000, mode, :lost) fails :unknown_mode(_)
+  expect ladder.stats("buoy", 1000, mode) fails :unknown_mode(_)
+  expect ladder.peers.is_empty()
+  expect "{Problem.unknown_mode(mode)}" == "the ladder has no mode {mode}"
+}
+
+test "size limits can be in any order, or left out" {
+  unsorted = Ladder<Int>.new(three_modes, Options { size_limits: [100, 10] })
+  expect [0, 10, 11, 100, 101].map(size => unsorted.size_class(size)) == [0, 0, 1, 1, 2]
+  expect Ladder<Int>.new(three_modes, Options { size_limits: [] }).size_class(1 << 56) == 0
+}
+
+test "the memory option sets how fast a rate moves" {
+  var ladder = Ladder<Text>.new(three_modes, Options { memory: 4 })
+  for _ in 0..100 { ladder.report("buoy", 1000, fast, :delivered) }
+  ladder.report("buoy", 1000, fast, :lost)
+  expect ladder.stats("buoy", 1000, fast).success_ppm / 10 is 74_999 | 75_000
+}
