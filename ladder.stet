@@ -7,6 +7,7 @@ must only panic explicitly
 
 import ./core/history { History, is_counted }
 import ./core/modes
+import ./core/ranking { rank }
 
 pub type Mode = modes.Mode
 pub type BitsPerSecond = modes.BitsPerSecond
@@ -85,6 +86,17 @@ pub fn Ladder.stats(self, peer: Peer, size: Size, mode: Int) -> Stats fails Prob
   if not (0 <= mode < @modes.size) { fail :unknown_mode(mode) }
   link = @link(peer, size) else return Stats {}
   link.history.stats(mode)
+}
+
+// Returns all of the modes for this peer and size, from the best useful throughput to the worst.
+pub fn Ladder.ranking(self, peer: Peer, size: Size) -> List<Int> {
+  rungs = if @link(peer, size) is some(link) {
+    rank(@modes, link.history, size)
+  } else {
+    rank(@modes, History.new(@modes.size), size)
+  }
+
+  rungs.map(rung => rung.mode)
 }
 
 // Sizes with the same class share their success rates.

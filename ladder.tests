@@ -45,3 +45,52 @@ test "the memory option sets how fast a rate moves" {
   ladder.report("buoy", 1000, fast, :lost)
   expect ladder.stats("buoy", 1000, fast).success_ppm / 10 is 74_999 | 75_000
 }
+
+// Reports 100 attempts for the buoy, of which this many are delivered, evenly spread.
+fn teach(edit ladder: Ladder<Text>, mode: Int, percent: Int, size: Size = 1000) {
+  for n in 0..100 {
+    is_delivered = (n + 1) * percent / 100 > n * percent / 100
+    ladder.report("buoy", size, mode, if is_delivered { :delivered } else { :lost })
+  }
+}
+
+fn taught(
+  slow_percent: Int,
+  medium_percent: Int,
+  fast_percent: Int,
+  options: Options = Options {},
+) -> Ladder<Text> {
+  var ladder = Ladder<Text>.new(three_modes, options)
+  teach(edit ladder, slow, slow_percent)
+  teach(edit ladder, medium, medium_percent)
+  teach(edit ladder, fast, fast_percent)
+  ladder
+}
+
+test "modes are ranked by useful throughput, and not by speed or reliability" {
+  expect taught(100, 90, 70).ranking("buoy", 1000) == [fast, medium, slow]
+  expect taught(100, 90, 50).ranking("buoy", 1000) == [medium, fast, slow]
+  expect taught(100, 30, 10).ranking("buoy", 1000) == [slow, medium, fast]
+}
+
+test "overhead counts for more in a small message" {
+  modes = [
+    Mode { bits_per_second: 1_000_000, overhead: 100us },
+    Mode { bits_per_second: 8_000_000, overhead: 1ms },
+  ]
+
+  var ladder = Ladder<Text>.new(modes, Options { size_limits: [] })
+  teach(edit ladder, 0, 100)
+  teach(edit ladder, 1, 100)
+  expect ladder.ranking("buoy", each(0, 128)) == [0, 1]
+  expect ladder.ranking("buoy", 129) == [1, 0]
+}
+
+test "untried modes rank below those that deliver and above dead ones, slowest first" {
+  var ladder = Ladder<Text>.new(three_modes)
+  expect ladder.ranking("buoy", 1000) == [slow, medium, fast]
+  teach(edit ladder, slow, 0)
+  teach(edit ladder, fast, 1)
+  expect ladder.ranking("buoy", 1000) == [fast, medium, slow]
+  expect Ladder<Text>.new(three_modes.reversed()).ranking("buoy", 1000) == [2, 1, 0]
+}
