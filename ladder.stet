@@ -5,19 +5,26 @@ pub module
 
 must only panic explicitly
 
+import ./core/chains
 import ./core/history { History, is_counted }
 import ./core/modes
-import ./core/ranking { rank }
+import ./core/ranking { Rung, rank }
 
 pub type Mode = modes.Mode
 pub type BitsPerSecond = modes.BitsPerSecond
 pub type Overhead = modes.Overhead
+pub type AttemptTime = modes.AttemptTime
+pub type Chain = chains.Chain
+pub type Step = chains.Step
+pub type Attempts = chains.Attempts
 pub type Memory = history.Memory
 pub type Outcome = history.Outcome
 pub type Stats = history.Stats
 pub type PartsPerMillion = history.PartsPerMillion
 
 pub data Options {
+  // The most attempts that a chain gives any one mode.
+  attempts_per_mode: Attempts = 2,
   // About how many of a link's latest attempts its rates are based on. A shorter memory follows
   // changes sooner, and a longer one is steadier.
   memory: Memory = 50,
@@ -25,13 +32,14 @@ pub data Options {
   size_limits: List<Size> = [16, 64, 256, 1024, 4096, 16_384, 65_536],
 }
 
-pub type Problem = no_modes | unknown_mode(Int)
+pub type Problem = no_modes | unknown_mode(Int) | no_mode_fits
 
 Problem is Shown {
   fn text(self) -> Text {
     match self {
       :no_modes => "a ladder needs at least one mode"
       :unknown_mode(mode) => "the ladder has no mode {mode}"
+      :no_mode_fits => "no mode can send the message within its allowance"
     }
   }
 }
@@ -55,6 +63,11 @@ pub fn Ladder.new(modes: [Mode], take options: Options = Options {}) -> Ladder<P
 
   if modes.is_empty() { fail :no_modes }
   Ladder { modes: copy modes, options, peers: Map() }
+}
+
+// Returns the chain for sending `size` bytes to the peer within the allowance.
+pub fn Ladder.plan(self, peer: Peer, size: Size, allowance: Duration) -> Chain fails Problem {
+  chains.build(@rungs(peer, size), allowance, @options.attempts_per_mode) else fail :no_mode_fits
 }
 
 // Counts one attempt that was really made, to send `size` bytes to the peer in this mode.
@@ -90,18 +103,17 @@ pub fn Ladder.stats(self, peer: Peer, size: Size, mode: Int) -> Stats fails Prob
 
 // Returns all of the modes for this peer and size, from the best useful throughput to the worst.
 pub fn Ladder.ranking(self, peer: Peer, size: Size) -> List<Int> {
-  rungs = if @link(peer, size) is some(link) {
-    rank(@modes, link.history, size)
-  } else {
-    rank(@modes, History.new(@modes.size), size)
-  }
-
-  rungs.map(rung => rung.mode)
+  @rungs(peer, size).map(rung => rung.mode)
 }
 
 // Sizes with the same class share their success rates.
 pub fn Ladder.size_class(self, size: Size) -> Int {
   @options.size_limits.count(limit => size > limit)
+}
+
+fn Ladder.rungs(self, peer: Peer, size: Size) -> List<Rung> {
+  link = @link(peer, size) else return rank(@modes, History.new(@modes.size), size)
+  rank(@modes, link.history, size)
 }
 
 fn Ladder.link(self, peer: Peer, size: Size) -> read Link? {

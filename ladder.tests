@@ -94,3 +94,62 @@ test "untried modes rank below those that deliver and above dead ones, slowest f
   expect ladder.ranking("buoy", 1000) == [fast, medium, slow]
   expect Ladder<Text>.new(three_modes.reversed()).ranking("buoy", 1000) == [2, 1, 0]
 }
+
+// Returns each step's mode and attempts, for 1000 bytes to the buoy.
+fn planned(take ladder: Ladder<Text>, allowance: Duration) -> List<(Int, Int)> {
+  ladder.plan("buoy", 1000, allowance).steps.map(step => (step.mode, step.attempts))
+}
+
+test "a chain falls back from the best mode to the safest" {
+  var ladder = taught(100, 90, 70)
+  chain = ladder.plan("buoy", 1000, 1s)
+  expect chain.steps == [
+    Step { mode: fast, attempts: 2, attempt_time: 2ms },
+    Step { mode: medium, attempts: 2, attempt_time: 3ms },
+    Step { mode: slow, attempts: 2, attempt_time: 9ms },
+  ]
+
+  expect chain.worst_case == 28ms
+}
+
+test "a shorter allowance drops retries before it drops the safest mode" {
+  ladder = taught(100, 90, 70)
+  expect planned(ladder, 28ms) == [(fast, 2), (medium, 2), (slow, 2)]
+  expect planned(ladder, 28ms - 1us) == [(fast, 2), (medium, 2), (slow, 1)]
+  expect planned(ladder, 16ms) == [(fast, 2), (medium, 1), (slow, 1)]
+  expect planned(ladder, 11ms) == [(fast, 1), (slow, 1)]
+  expect planned(ladder, 10ms) == [(fast, 2), (medium, 2)]
+  expect planned(ladder, 5ms) == [(fast, 1), (medium, 1)]
+  expect planned(ladder, 2ms) == [(fast, 1)]
+}
+
+test "a message that no mode can send in time is refused" {
+  expect planned(taught(100, 90, 70), each(2ms - 1us, 0s, -1s)) fails :no_mode_fits
+  expect "{Problem.no_mode_fits}" == "no mode can send the message within its allowance"
+}
+
+test "a new peer starts in the slowest mode that fits" {
+  ladder = Ladder<Text>.new(three_modes)
+  expect planned(ladder, 1s) == [(slow, 2), (medium, 2)]
+  expect planned(ladder, 8ms) == [(medium, 2), (fast, 1)]
+}
+
+test "the slowest mode is a last resort, even if it looks dead, but takes no time from others" {
+  ladder = taught(0, 70, 90)
+  expect planned(ladder, 1s) == [(fast, 2), (medium, 2), (slow, 2)]
+  expect planned(ladder, 11ms) == [(fast, 2), (medium, 2)]
+}
+
+test "a worse mode doesn't go before the safest" {
+  expect planned(taught(80, 100, 90), 1s) == [(fast, 2), (medium, 2), (slow, 2)]
+}
+
+test "huge sizes, allowances and attempt counts are planned exactly" {
+  modes = [Mode { bits_per_second: 1 }, Mode { bits_per_second: Int.max_value() }]
+  var ladder = Ladder<Int>.new(modes, Options { attempts_per_mode: Int.max_value() })
+  longest = Duration.from_seconds(Int.max_value())
+  expect ladder.plan(7, 0, longest).steps
+    == [Step { mode: 0, attempts: 1 << 60, attempt_time: 1us }]
+  expect ladder.plan(7, 1 << 56, 1s).steps
+    == [Step { mode: 1, attempts: 15, attempt_time: 62_501us }]
+}

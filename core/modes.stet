@@ -5,19 +5,20 @@ const picos_per_micro = 1_000_000
 
 pub type BitsPerSecond = Int where it >= 1
 pub type Overhead = Duration where it >= 0s
+pub type AttemptTime = Duration where it > 0s
 
 // The overhead is all the time that an attempt can take apart from the message's own bits, such as
 // the preamble, the wait for an acknowledgment and any pause before the next attempt.
 pub data Mode { bits_per_second: BitsPerSecond, overhead: Overhead = 0s }
 
 // Returns the time of one attempt, rounded up, or none if it's too long for a Duration.
-pub fn Mode.attempt_time(self, size: Size) -> Duration? {
+pub fn Mode.attempt_time(self, size: Size) -> AttemptTime? {
   claim every time: Duration {
     (result is some(needed) and needed <= time) == fits(self, size, time)
   }
 
   picos = attempt_picoseconds(self, size)
-  Duration.checked_from_micros(try Int.of((picos + picos_per_micro - 1) / picos_per_micro))
+  try Duration.checked_from_micros(try Int.of((picos + picos_per_micro - 1) / picos_per_micro))
 }
 
 // The upper end is above what the largest Size takes at one bit a second.

@@ -1,7 +1,7 @@
 // Ranks a link's modes by useful throughput, for one size of message.
 
 import ./history { History, Stats, perfect }
-import ./modes { BitsPerSecond, Mode, Picoseconds, attempt_picoseconds }
+import ./modes { AttemptTime, BitsPerSecond, Mode, Picoseconds, attempt_picoseconds }
 
 // Longer than any real time per delivery.
 const never_delivers: i128 = 1 << 121
@@ -11,7 +11,7 @@ pub data Rung {
   mode: Int,
   bits_per_second: BitsPerSecond,
   attempt_picoseconds: Picoseconds,
-  attempt_time: Duration?,
+  attempt_time: AttemptTime?,
   stats: Stats,
 }
 
@@ -56,5 +56,7 @@ pub fn Rung.time_per_delivery(self) -> i128 {
   if @stats.success_ppm == 0 { return never_delivers }
   @attempt_picoseconds * perfect / @stats.success_ppm
 }
+
+pub fn Rung.fits(self, time: Duration) -> Bool { @attempt_time is some(needed) and needed <= time }
 
 fn Rung.is_dead(self) -> Bool { @stats.attempts > 0 and @stats.success_ppm == 0 }

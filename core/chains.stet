@@ -1,0 +1,67 @@
+// Builds a message's fallback chain from the ranked modes.
+
+import ./ranking { Rung }
+
+pub type Attempts = Int where it >= 1
+
+// Try this mode up to this many times. Each attempt takes at most attempt_time.
+pub data Step { mode: Int, attempts: Attempts, attempt_time: Duration }
+
+// Go through the steps in order, and stop at the first delivery. The worst case is the time that
+// it takes if every attempt is needed.
+pub type Chain { pub readonly steps: List<Step> = [], pub readonly worst_case: Duration = 0s }
+  claim @worst_case >= 0s
+  claim @worst_case.micros() == @steps.sum(step => step.attempts * step.attempt_time.micros())
+
+// Returns none if no mode fits the allowance. The rungs come best first.
+pub fn build(rungs: [Rung], allowance: Duration, attempts_per_mode: Attempts) -> Chain? {
+  var chain = Chain {}
+  best = try rungs.first_where(rung => chain.has_room(rung, allowance))
+
+  // One attempt in a safer mode is worth more than another in the one that has just failed, so its
+  // time is set aside before the best mode gets a second.
+  safest = safest_after(best, rungs, allowance)
+  early_limit = allowance - (safest?.attempt_time else 0s)
+  chain.add(best, attempts_per_mode, early_limit)
+
+  // The safest mode may itself be the runner-up, and then a worse one shouldn't go before it.
+  runner_up = rungs.first_where(rung => rung == safest or chain.can_add(rung, early_limit))
+  if runner_up is some(rung) and rung != safest { chain.add(rung, attempts_per_mode, early_limit) }
+  if safest is some(rung) { chain.add(rung, attempts_per_mode, allowance) }
+
+  // The rates lag behind a sudden fade, so the last resort goes by speed alone.
+  usable = rungs.filter(rung => chain.has_mode(rung.mode) or chain.has_room(rung, allowance))
+  if usable.min_by(rung => rung.bits_per_second) is some(slowest) {
+    chain.add(slowest, attempts_per_mode, allowance)
+  }
+
+  chain
+}
+
+// Returns the safest mode that's safer than the best, and fits after one attempt in that.
+fn safest_after(best: Rung, rungs: [Rung], time: Duration) -> Rung? {
+  left = time - try best.attempt_time
+  safer = rungs.filter(rung => safety(rung) > safety(best) and rung.fits(left))
+  safer.max_by(safety)
+}
+
+fn safety(rung: Rung) -> (Int, Int) { (rung.stats.success_ppm, -rung.bits_per_second) }
+
+fn Chain.has_mode(self, mode: Int) -> Bool { @steps.any(step => step.mode == mode) }
+
+fn Chain.has_room(self, rung: Rung, limit: Duration) -> Bool { rung.fits(limit - @worst_case) }
+
+fn Chain.can_add(self, rung: Rung, limit: Duration) -> Bool {
+  @has_room(rung, limit) and not @has_mode(rung.mode)
+}
+
+// Adds as many attempts as end within the limit, up to the most. A mode gets only one step.
+fn Chain.add(edit self, rung: Rung, most: Attempts, limit: Duration) {
+  claim @worst_case <= max(old @worst_case, limit)
+
+  if not @can_add(rung, limit) { return }
+  attempt_time = rung.attempt_time else panic("a rung that fits has an attempt time")
+  attempts = min(most, (limit - @worst_case) / attempt_time)
+  @steps.push(Step { mode: rung.mode, attempts, attempt_time })
+  @worst_case += attempt_time * attempts
+}
