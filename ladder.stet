@@ -9,6 +9,7 @@ import ./core/chains
 import ./core/history { History, is_counted }
 import ./core/modes
 import ./core/ranking { Rung, rank }
+import ./core/sampling { Sampler }
 
 pub type Mode = modes.Mode
 pub type BitsPerSecond = modes.BitsPerSecond
@@ -17,12 +18,15 @@ pub type AttemptTime = modes.AttemptTime
 pub type Chain = chains.Chain
 pub type Step = chains.Step
 pub type Attempts = chains.Attempts
+pub type Percent = sampling.Percent
 pub type Memory = history.Memory
 pub type Outcome = history.Outcome
 pub type Stats = history.Stats
 pub type PartsPerMillion = history.PartsPerMillion
 
 pub data Options {
+  // The most of each link's messages that may be samples.
+  sample_percent: Percent = 10,
   // The most attempts that a chain gives any one mode.
   attempts_per_mode: Attempts = 2,
   // About how many of a link's latest attempts its rates are based on. A shorter memory follows
@@ -45,7 +49,11 @@ Problem is Shown {
 }
 
 // All that's known about one peer and one size class.
-type Link { history: History }
+type Link { history: History, sampler: Sampler }
+
+fn Link.new(mode_count: Size, options: Options) -> Link {
+  Link { history: History.new(mode_count), sampler: Sampler.new(options.sample_percent) }
+}
 
 // A mode is named by its position in `modes`. Each peer's links are keyed by their size class.
 pub type Ladder<Peer: Key + Copy + Owned> {
@@ -65,9 +73,26 @@ pub fn Ladder.new(modes: [Mode], take options: Options = Options {}) -> Ladder<P
   Ladder { modes: copy modes, options, peers: Map() }
 }
 
-// Returns the chain for sending `size` bytes to the peer within the allowance.
-pub fn Ladder.plan(self, peer: Peer, size: Size, allowance: Duration) -> Chain fails Problem {
-  chains.build(@rungs(peer, size), allowance, @options.attempts_per_mode) else fail :no_mode_fits
+// Returns the chain for sending `size` bytes to the peer within the allowance. Call it once for
+// each message, since that's how samples are shared out. It counts no attempts.
+//
+// A sample can take time that the best mode needed, so pass `may_sample: false` for a message that
+// is too important for that.
+pub fn Ladder.plan(
+  edit self,
+  peer: Peer,
+  size: Size,
+  allowance: Duration,
+  may_sample: Bool = true,
+) -> Chain fails Problem {
+  rungs = @rungs(peer, size)
+  if not rungs.any(rung => rung.fits(allowance)) { fail :no_mode_fits }
+
+  class = @size_class(size)
+  edit links = @peers.get_or_insert_by(peer, () => Map())
+  edit link = links.get_or_insert_by(class, () => Link.new(@modes.size, @options))
+  sample = link.sampler.next(rungs, allowance, may_sample)
+  chains.build(rungs, sample, allowance, @options.attempts_per_mode)
 }
 
 // Counts one attempt that was really made, to send `size` bytes to the peer in this mode.
@@ -87,7 +112,7 @@ pub fn Ladder.report(edit self, peer: Peer, size: Size, mode: Int, outcome: Outc
   if not (0 <= mode < @modes.size) { fail :unknown_mode(mode) }
   class = @size_class(size)
   edit links = @peers.get_or_insert_by(peer, () => Map())
-  edit link = links.get_or_insert_by(class, () => Link { history: History.new(@modes.size) })
+  edit link = links.get_or_insert_by(class, () => Link.new(@modes.size, @options))
   link.history.record(mode, outcome, @options.memory)
 }
 

@@ -153,3 +153,79 @@ test "huge sizes, allowances and attempt counts are planned exactly" {
   expect ladder.plan(7, 1 << 56, 1s).steps
     == [Step { mode: 1, attempts: 15, attempt_time: 62_501us }]
 }
+
+// Plans this many messages of 1000 bytes for the buoy, and returns the chains that are samples.
+fn samples(edit ladder: Ladder<Text>, messages: Int, allowance: Duration = 1s) -> List<Chain> {
+  var chains = List<Chain>()
+  for _ in 0..messages { chains.push(ladder.plan("buoy", 1000, allowance)) }
+  chains.filter(chain => chain.is_sample)
+}
+
+test "a sample is one attempt, with the usual fallback behind it" {
+  var ladder = taught(100, 90, 10)
+  expect samples(edit ladder, 20)[0].steps == [
+    Step { mode: fast, attempts: 1, attempt_time: 2ms },
+    Step { mode: medium, attempts: 2, attempt_time: 3ms },
+    Step { mode: slow, attempts: 2, attempt_time: 9ms },
+  ]
+}
+
+test "sampling uses most of its share, and no more" {
+  (percent, least) = each((0, 0), (1, 18), (10, 170), (25, 370))
+  var ladder = taught(100, 0, 0, Options { sample_percent: percent })
+  expect least <= samples(edit ladder, 2000).size <= 20 * percent
+}
+
+test "the modes that could win take turns, quickest first" {
+  var ladder = taught(100, 0, 0)
+  sampled = samples(edit ladder, 100).map(chain => chain.steps[0].mode)
+  expect sampled[..4] == [fast, medium, fast, medium]
+}
+
+test "a mode is sampled only if perfect delivery would beat the best" {
+  // Perfect delivery in the medium mode matches two deliveries in three in the fast one.
+  var ahead = taught(0, 0, 70), behind = taught(0, 0, 60)
+  expect samples(edit ahead, 100).is_empty()
+  expect Set.of(samples(edit behind, 100).map(chain => chain.steps[0].mode)) == Set.of([medium])
+}
+
+test "a mode that could only tie with the best isn't sampled" {
+  var ladder = Ladder<Text>.new([three_modes[fast], three_modes[fast]])
+  teach(edit ladder, 0, 100)
+  expect samples(edit ladder, 100).is_empty()
+}
+
+test "a sample can have the whole of a tight allowance" {
+  var ladder = taught(100, 100, 0)
+  expect samples(edit ladder, 20, 3ms)[0].steps
+    == [Step { mode: fast, attempts: 1, attempt_time: 2ms }]
+}
+
+test "a message can be kept from sampling, and unused share isn't saved for a burst" {
+  var ladder = taught(100, 0, 0)
+  for _ in 0..500 {
+    expect not ladder.plan("buoy", 1000, 1s, may_sample: false).is_sample
+  }
+
+  expect samples(edit ladder, 10).size == 1
+}
+
+test "refused messages earn no samples, and planning counts no attempts" {
+  var ladder = Ladder<Text>.new(three_modes)
+  for _ in 0..50 { expect ladder.plan("buoy", 1000, 1ms) fails :no_mode_fits }
+  expect ladder.peers.is_empty()
+  expect samples(edit ladder, 9).is_empty()
+  expect not samples(edit ladder, 50).is_empty()
+  expect ladder.stats("buoy", 1000, each(slow, medium, fast)) == Stats {}
+}
+
+test "traffic with a rhythm doesn't hide a mode from sampling" {
+  var ladder = taught(100, 0, 0), sampled = Set<Int>()
+  roomy_turn = each(0, 1)
+  for n in 0..200 {
+    chain = ladder.plan("buoy", 1000, if n % 2 == roomy_turn { 1s } else { 3ms })
+    if chain.is_sample { sampled.add(chain.steps[0].mode) }
+  }
+
+  expect sampled == Set.of([medium, fast])
+}

@@ -1,6 +1,6 @@
 // Builds a message's fallback chain from the ranked modes.
 
-import ./ranking { Rung }
+import ./ranking { Rung, best_that_fits }
 
 pub type Attempts = Int where it >= 1
 
@@ -9,24 +9,40 @@ pub data Step { mode: Int, attempts: Attempts, attempt_time: Duration }
 
 // Go through the steps in order, and stop at the first delivery. The worst case is the time that
 // it takes if every attempt is needed.
-pub type Chain { pub readonly steps: List<Step> = [], pub readonly worst_case: Duration = 0s }
+pub type Chain {
+  pub readonly steps: List<Step> = [],
+  pub readonly worst_case: Duration = 0s,
+  // Whether the first step is a single attempt that tries out a mode other than the best.
+  pub readonly is_sample: Bool = false,
+}
   claim @worst_case >= 0s
   claim @worst_case.micros() == @steps.sum(step => step.attempts * step.attempt_time.micros())
 
-// Returns none if no mode fits the allowance. The rungs come best first.
-pub fn build(rungs: [Rung], allowance: Duration, attempts_per_mode: Attempts) -> Chain? {
-  var chain = Chain {}
-  best = try rungs.first_where(rung => chain.has_room(rung, allowance))
+// The rungs come best first. The chain is empty if none of them fits.
+pub fn build(
+  rungs: [Rung],
+  sample: Rung?,
+  allowance: Duration,
+  attempts_per_mode: Attempts,
+) -> Chain {
+  var chain = Chain { is_sample: sample is not none }
+  if sample is some(rung) { chain.add(rung, 1, allowance) }
+  unused = rungs.filter(rung => not chain.has_mode(rung.mode))
+  best = best_that_fits(unused, allowance - chain.worst_case) else return chain
 
   // One attempt in a safer mode is worth more than another in the one that has just failed, so its
   // time is set aside before the best mode gets a second.
-  safest = safest_after(best, rungs, allowance)
+  safest = safest_after(best, unused, allowance - chain.worst_case)
   early_limit = allowance - (safest?.attempt_time else 0s)
   chain.add(best, attempts_per_mode, early_limit)
 
-  // The safest mode may itself be the runner-up, and then a worse one shouldn't go before it.
-  runner_up = rungs.first_where(rung => rung == safest or chain.can_add(rung, early_limit))
-  if runner_up is some(rung) and rung != safest { chain.add(rung, attempts_per_mode, early_limit) }
+  // A sample takes the runner-up's place, so that a chain never has more than four steps. The
+  // safest mode may itself be the runner-up, and then a worse one shouldn't go before it.
+  runner_up = unused.first_where(rung => rung == safest or chain.can_add(rung, early_limit))
+  if not chain.is_sample and runner_up is some(rung) and rung != safest {
+    chain.add(rung, attempts_per_mode, early_limit)
+  }
+
   if safest is some(rung) { chain.add(rung, attempts_per_mode, allowance) }
 
   // The rates lag behind a sudden fade, so the last resort goes by speed alone.

@@ -38,6 +38,11 @@ pub fn rank(modes: [Mode], history: History, size: Size) -> List<Rung> {
   rungs
 }
 
+// The rungs come best first.
+pub fn best_that_fits(rungs: [Rung], allowance: Duration) -> Rung? {
+  rungs.first_where(rung => rung.fits(allowance))
+}
+
 pub fn rung_for(modes: [Mode], history: History, size: Size, mode: Int) -> Rung {
   require 0 <= mode < modes.size, history.mode_count() == modes.size
 

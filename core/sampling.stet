@@ -1,0 +1,59 @@
+// Decides which of a link's messages are samples, and of which mode.
+
+import random
+import ./ranking { Rung, best_that_fits }
+
+pub type Percent = Int where 0 <= it <= 100
+
+// Each message earns `percent` of credit, and a sample costs 100. Less than one sample's worth can
+// be saved, so a long run with nothing to sample isn't followed by a burst.
+pub type Sampler {
+  pub readonly percent: Percent,
+  pub readonly messages: Int = 0,
+  pub readonly samples: Int = 0,
+  pub readonly credit: Credit = 0,
+  // For each mode, the number of the message that last sampled it.
+  last_sampled: Map<Int, Int> = Map(),
+}
+  claim 100 * @samples + @credit <= @percent * @messages
+
+pub type Credit = Int where 0 <= it < 100
+
+pub fn Sampler.new(percent: Percent) -> Sampler { Sampler { percent } }
+
+// Counts a message, and returns the mode that it should sample, if any. The rungs come best first.
+pub fn Sampler.next(edit self, rungs: [Rung], allowance: Duration, may_sample: Bool) -> Rung? {
+  credit = @credit + @percent
+  is_due = may_sample and credit >= 100 and not is_put_off(@messages)
+  sample = if is_due { @longest_waiting(rungs, allowance) } else { none }
+
+  @messages += 1
+  if sample is some(rung) {
+    @samples += 1
+    @credit = credit - 100
+    @last_sampled[rung.mode] = @messages
+  } else {
+    @credit = min(credit, 99)
+  }
+
+  sample
+}
+
+// A repeatable coin toss. Evenly spaced samples could keep landing on the same kind of message in
+// traffic that has a rhythm, and never try the modes that only fit the other kinds.
+fn is_put_off(message_number: Int) -> Bool {
+  var coin = random.stream(0, message_number)
+  coin.below(2) == 0
+}
+
+// The modes that are worth sampling take turns, starting from the quickest.
+fn Sampler.longest_waiting(self, rungs: [Rung], allowance: Duration) -> Rung? {
+  best = try best_that_fits(rungs, allowance)
+  hopefuls = rungs.filter(rung => rung.fits(allowance) and could_replace(rung, best))
+  hopefuls.min_by(rung => (@last_sampled.get(rung.mode) else 0, rung.attempt_picoseconds))
+}
+
+// With perfect delivery, a mode's time per delivery would be that of one attempt.
+fn could_replace(rung: Rung, best: Rung) -> Bool {
+  rung.mode != best.mode and rung.attempt_picoseconds < best.time_per_delivery()
+}
