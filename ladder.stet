@@ -116,6 +116,16 @@ pub fn Ladder.report(edit self, peer: Peer, size: Size, mode: Int, outcome: Outc
   link.history.record(mode, outcome, @options.memory)
 }
 
+// Drops all that's known of a peer. Nothing else does, so call this when one goes away.
+pub fn Ladder.forget(edit self, peer: Peer) {
+  claim every size: Size, mode: Int { @stats_of(peer, size, mode) == Stats {} }
+  claim every other: Peer, size: Size, mode: Int {
+    other == peer or @stats_of(other, size, mode) == (old self).stats_of(other, size, mode)
+  }
+
+  @peers.swap_remove(peer)
+}
+
 // Returns what's known of a mode, for this peer and messages of about this size.
 pub fn Ladder.stats(self, peer: Peer, size: Size, mode: Int) -> Stats fails Problem {
   claim fails == not (0 <= mode < @modes.size)

@@ -229,3 +229,14 @@ test "traffic with a rhythm doesn't hide a mode from sampling" {
 
   expect sampled == Set.of([medium, fast])
 }
+
+test "a forgotten peer starts over, and the others don't" {
+  var ladder = taught(100, 90, 70)
+  ladder.report("buoy", 10, fast, :delivered)
+  ladder.report("mast", 1000, medium, :delivered)
+  ladder.forget("buoy")
+  ladder.forget("nobody")
+  expect ladder.peers.keys() == ["mast"]
+  expect ladder.ranking("buoy", each(10, 1000)) == [slow, medium, fast]
+  expect ladder.ranking("mast", 1000) == [medium, slow, fast]
+}
