@@ -7,7 +7,7 @@ must only panic explicitly
 
 import ./core/chains
 import ./core/history { History, is_counted }
-import ./core/modes
+import ./core/modes { fits }
 import ./core/ranking { Rung, rank }
 import ./core/sampling { Sampler }
 
@@ -85,6 +85,20 @@ pub fn Ladder.plan(
   allowance: Duration,
   may_sample: Bool = true,
 ) -> Chain fails Problem {
+  claim fails == not any mode in @modes { fits(mode, size, allowance) }
+  claim if succeeds { not result.steps.is_empty() } else { identical(self, old self) }
+
+  // Each step has all the time that its mode needs, and together they fit the allowance.
+  claim if succeeds {
+    every step in result.steps {
+      0 <= step.mode < @modes.size and fits(@modes[step.mode], size, step.attempt_time)
+    }
+  }
+
+  claim if succeeds {
+    result.steps.sum(step => step.attempts * step.attempt_time.micros()) <= allowance.micros()
+  }
+
   rungs = @rungs(peer, size)
   if not rungs.any(rung => rung.fits(allowance)) { fail :no_mode_fits }
 

@@ -25,6 +25,20 @@ pub fn build(
   allowance: Duration,
   attempts_per_mode: Attempts,
 ) -> Chain {
+  proved require if sample is some(rung) { rungs.has(rung) and rung.fits(allowance) }
+
+  claim result.steps.is_empty() or result.worst_case <= allowance
+  claim every step in result.steps {
+    any rung in rungs { is_step_of(step, rung) }
+  }
+
+  claim result.is_sample == (sample is not none)
+  claim if sample is some(rung) {
+    result.steps.first() is some(step) and is_step_of(step, rung) and step.attempts == 1
+  } else if best_that_fits(rungs, allowance) is some(rung) {
+    result.steps.first() is some(step) and is_step_of(step, rung)
+  }
+
   var chain = Chain { is_sample: sample is not none }
   if sample is some(rung) { chain.add(rung, 1, allowance) }
   unused = rungs.filter(rung => not chain.has_mode(rung.mode))
@@ -74,10 +88,23 @@ fn Chain.can_add(self, rung: Rung, limit: Duration) -> Bool {
 // Adds as many attempts as end within the limit, up to the most. A mode gets only one step.
 fn Chain.add(edit self, rung: Rung, most: Attempts, limit: Duration) {
   claim @worst_case <= max(old @worst_case, limit)
+  claim @is_sample == old @is_sample
+  claim if (old self).can_add(rung, limit) {
+    @steps.last() is some(step)
+      and @steps == old @steps + [step]
+      and is_step_of(step, rung)
+      and step.attempts <= most
+  } else {
+    self == old self
+  }
 
   if not @can_add(rung, limit) { return }
   attempt_time = rung.attempt_time else panic("a rung that fits has an attempt time")
   attempts = min(most, (limit - @worst_case) / attempt_time)
   @steps.push(Step { mode: rung.mode, attempts, attempt_time })
   @worst_case += attempt_time * attempts
+}
+
+spec fn is_step_of(step: Step, rung: Rung) -> Bool {
+  step.mode == rung.mode and rung.attempt_time == step.attempt_time
 }

@@ -23,6 +23,8 @@ pub fn Sampler.new(percent: Percent) -> Sampler { Sampler { percent } }
 
 // Counts a message, and returns the mode that it should sample, if any. The rungs come best first.
 pub fn Sampler.next(edit self, rungs: [Rung], allowance: Duration, may_sample: Bool) -> Rung? {
+  claim if result is some(rung) { rungs.has(rung) and rung.fits(allowance) }
+
   credit = @credit + @percent
   is_due = may_sample and credit >= 100 and not is_put_off(@messages)
   sample = if is_due { @longest_waiting(rungs, allowance) } else { none }
