@@ -6,8 +6,8 @@ pub module
 must only panic explicitly
 
 import ./core/chains
-import ./core/history { History, is_counted }
-import ./core/modes { fits }
+import ./core/history { History, is_counted, perfect }
+import ./core/modes { attempt_picoseconds, fits }
 import ./core/ranking { Rung, rank }
 import ./core/sampling { Sampler }
 
@@ -99,6 +99,23 @@ pub fn Ladder.plan(
     result.steps.sum(step => step.attempts * step.attempt_time.micros()) <= allowance.micros()
   }
 
+  claim if succeeds and not result.is_sample {
+    every other, mode in @modes {
+      if fits(mode, size, allowance) { @is_as_good(peer, size, result.steps[0].mode, other) }
+    }
+  }
+
+  claim if succeeds and result.is_sample {
+    may_sample
+      and result.steps[0].attempts == 1
+      and every other in 0..@modes.size { @could_beat(peer, size, result.steps[0].mode, other) }
+  }
+
+  claim @modes == old @modes and @options == old @options
+  claim every any_peer: Peer, any_size: Size, mode: Int {
+    @stats_of(any_peer, any_size, mode) == (old self).stats_of(any_peer, any_size, mode)
+  }
+
   rungs = @rungs(peer, size)
   if not rungs.any(rung => rung.fits(allowance)) { fail :no_mode_fits }
 
@@ -176,4 +193,20 @@ pub spec fn Ladder.stats_of(self, peer: Peer, size: Size, mode: Int) -> Stats {
   } else {
     Stats {}
   }
+}
+
+// Whether a mode takes no longer for each delivery than another does, to the picosecond.
+spec fn Ladder.is_as_good(self, peer: Peer, size: Size, mode: Int, other: Int) -> Bool {
+  rate = @stats_of(peer, size, mode).success_ppm
+  other_rate = @stats_of(peer, size, other).success_ppm
+  other_rate == 0
+    or (rate > 0
+      and attempt_picoseconds(@modes[mode], size) * perfect / rate
+        <= attempt_picoseconds(@modes[other], size) * perfect / other_rate)
+}
+
+// Whether a mode that never failed would deliver more messages in a given time than another does.
+spec fn Ladder.could_beat(self, peer: Peer, size: Size, mode: Int, other: Int) -> Bool {
+  perfect * attempt_picoseconds(@modes[other], size)
+    > @stats_of(peer, size, other).success_ppm * attempt_picoseconds(@modes[mode], size)
 }

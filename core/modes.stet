@@ -29,6 +29,9 @@ pub type Picoseconds = i128 where 1 <= it <= 1 << 100
 pub fn attempt_picoseconds(mode: Mode, size: Size) -> Picoseconds {
   claim is_long_enough(mode, size, result, 1_000_000)
   claim not is_long_enough(mode, size, result - 1, 1_000_000)
+  claim every time: Duration {
+    fits(mode, size, time) == (result <= time.micros() * 1_000_000)
+  }
 
   speed = i128(mode.bits_per_second)
   on_air = (i128(size) * 8 * micros_per_second * picos_per_micro + speed - 1) / speed

@@ -65,3 +65,16 @@ pub fn Rung.time_per_delivery(self) -> i128 {
 pub fn Rung.fits(self, time: Duration) -> Bool { @attempt_time is some(needed) and needed <= time }
 
 fn Rung.is_dead(self) -> Bool { @stats.attempts > 0 and @stats.success_ppm == 0 }
+
+pub spec fn is_ranked(rungs: [Rung]) -> Bool {
+  (every rung in rungs { is_timed(rung) }) and every i in 0..rungs.size {
+    every j in i..rungs.size { rungs[i].time_per_delivery() <= rungs[j].time_per_delivery() }
+  }
+}
+
+// Whether the rung's two times agree.
+spec fn is_timed(rung: Rung) -> Bool {
+  every time: Duration {
+    rung.fits(time) == (rung.attempt_picoseconds <= time.micros() * 1_000_000)
+  }
+}

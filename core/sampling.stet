@@ -1,7 +1,8 @@
 // Decides which of a link's messages are samples, and of which mode.
 
 import random
-import ./ranking { Rung, best_that_fits }
+import ./history { perfect }
+import ./ranking { Rung, best_that_fits, is_ranked }
 
 pub type Percent = Int where 0 <= it <= 100
 
@@ -23,7 +24,10 @@ pub fn Sampler.new(percent: Percent) -> Sampler { Sampler { percent } }
 
 // Counts a message, and returns the mode that it should sample, if any. The rungs come best first.
 pub fn Sampler.next(edit self, rungs: [Rung], allowance: Duration, may_sample: Bool) -> Rung? {
-  claim if result is some(rung) { rungs.has(rung) and rung.fits(allowance) }
+  claim if result is some(rung) { may_sample and rungs.has(rung) and rung.fits(allowance) }
+  claim if is_ranked(rungs) and result is some(rung) {
+    every other in rungs { could_beat(rung, other) }
+  }
 
   credit = @credit + @percent
   is_due = may_sample and credit >= 100 and not is_put_off(@messages)
@@ -50,6 +54,11 @@ fn is_put_off(message_number: Int) -> Bool {
 
 // The modes that are worth sampling take turns, starting from the quickest.
 fn Sampler.longest_waiting(self, rungs: [Rung], allowance: Duration) -> Rung? {
+  claim if result is some(rung) { rungs.has(rung) and rung.fits(allowance) }
+  claim if is_ranked(rungs) and result is some(rung) {
+    every other in rungs { rung.attempt_picoseconds < other.time_per_delivery() }
+  }
+
   best = try best_that_fits(rungs, allowance)
   hopefuls = rungs.filter(rung => rung.fits(allowance) and could_replace(rung, best))
   hopefuls.min_by(rung => (@last_sampled.get(rung.mode) else 0, rung.attempt_picoseconds))
@@ -58,4 +67,8 @@ fn Sampler.longest_waiting(self, rungs: [Rung], allowance: Duration) -> Rung? {
 // With perfect delivery, a mode's time per delivery would be that of one attempt.
 fn could_replace(rung: Rung, best: Rung) -> Bool {
   rung.mode != best.mode and rung.attempt_picoseconds < best.time_per_delivery()
+}
+
+spec fn could_beat(rung: Rung, other: Rung) -> Bool {
+  perfect * other.attempt_picoseconds > other.stats.success_ppm * rung.attempt_picoseconds
 }
