@@ -62,12 +62,22 @@ pub type Ladder<Peer: Key + Copy + Owned> {
   peers: Map<Peer, Map<Int, Link>>,
 }
   claim every _, links in @peers {
-    every _, link in links { link.history.mode_count() == @modes.size }
+    every _, link in links {
+      link.history.mode_count() == @modes.size and link.sampler.percent == @options.sample_percent
+    }
   }
+
+  claim every pub method { @modes == old @modes and @options == old @options }
 
 // The modes can be listed in any order.
 pub fn Ladder.new(modes: [Mode], take options: Options = Options {}) -> Ladder<Peer> fails Problem {
   claim fails == modes.is_empty()
+  claim if succeeds { result.modes == modes and result.options == old options }
+  claim if succeeds {
+    every peer: Peer, size: Size, mode: Int {
+      result.stats_of(peer, size, mode) == Stats {} and result.credit_of(peer, size) == 0
+    }
+  }
 
   if modes.is_empty() { fail :no_modes }
   Ladder { modes: copy modes, options, peers: Map() }
@@ -111,9 +121,19 @@ pub fn Ladder.plan(
       and every other in 0..@modes.size { @could_beat(peer, size, result.steps[0].mode, other) }
   }
 
-  claim @modes == old @modes and @options == old @options
   claim every any_peer: Peer, any_size: Size, mode: Int {
     @stats_of(any_peer, any_size, mode) == (old self).stats_of(any_peer, any_size, mode)
+  }
+
+  // Only this link earns credit, and a sample is paid for. proved.stet adds this up over a run.
+  claim if succeeds {
+    @credit_of(peer, size) + (if result.is_sample { 100 } else { 0 })
+      <= (old self).credit_of(peer, size) + @options.sample_percent
+  }
+
+  claim every other_peer: Peer, other_size: Size {
+    (other_peer == peer and @size_class(other_size) == @size_class(size))
+      or @credit_of(other_peer, other_size) == (old self).credit_of(other_peer, other_size)
   }
 
   rungs = @rungs(peer, size)
@@ -138,6 +158,10 @@ pub fn Ladder.report(edit self, peer: Peer, size: Size, mode: Int, outcome: Outc
     (other_peer == peer and @size_class(other_size) == @size_class(size) and other_mode == mode)
       or @stats_of(other_peer, other_size, other_mode)
         == (old self).stats_of(other_peer, other_size, other_mode)
+  }
+
+  claim every any_peer: Peer, any_size: Size {
+    @credit_of(any_peer, any_size) == (old self).credit_of(any_peer, any_size)
   }
 
   if not (0 <= mode < @modes.size) { fail :unknown_mode(mode) }
@@ -193,6 +217,13 @@ pub spec fn Ladder.stats_of(self, peer: Peer, size: Size, mode: Int) -> Stats {
   } else {
     Stats {}
   }
+}
+
+// What a link has saved toward its next sample, in hundredths of a sample.
+pub spec fn Ladder.credit_of(self, peer: Peer, size: Size) -> Int {
+  claim 0 <= result < 100
+
+  if @link(peer, size) is some(link) { link.sampler.credit } else { 0 }
 }
 
 // Whether a mode takes no longer for each delivery than another does, to the picosecond.

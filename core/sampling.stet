@@ -10,13 +10,11 @@ pub type Percent = Int where 0 <= it <= 100
 // be saved, so a long run with nothing to sample isn't followed by a burst.
 pub type Sampler {
   pub readonly percent: Percent,
-  pub readonly messages: Int = 0,
-  pub readonly samples: Int = 0,
   pub readonly credit: Credit = 0,
+  messages: Int = 0,
   // For each mode, the number of the message that last sampled it.
   last_sampled: Map<Int, Int> = Map(),
 }
-  claim 100 * @samples + @credit <= @percent * @messages
 
 pub type Credit = Int where 0 <= it < 100
 
@@ -24,6 +22,8 @@ pub fn Sampler.new(percent: Percent) -> Sampler { Sampler { percent } }
 
 // Counts a message, and returns the mode that it should sample, if any. The rungs come best first.
 pub fn Sampler.next(edit self, rungs: [Rung], allowance: Duration, may_sample: Bool) -> Rung? {
+  claim @percent == old @percent
+  claim @credit <= old @credit + @percent - if result is none { 0 } else { 100 }
   claim if result is some(rung) { may_sample and rungs.has(rung) and rung.fits(allowance) }
   claim if is_ranked(rungs) and result is some(rung) {
     every other in rungs { could_beat(rung, other) }
@@ -35,7 +35,6 @@ pub fn Sampler.next(edit self, rungs: [Rung], allowance: Duration, may_sample: B
 
   @messages += 1
   if sample is some(rung) {
-    @samples += 1
     @credit = credit - 100
     @last_sampled[rung.mode] = @messages
   } else {
