@@ -193,6 +193,11 @@ pub fn Ladder.stats(self, peer: Peer, size: Size, mode: Int) -> Stats fails Prob
 
 // Returns all of the modes for this peer and size, from the best useful throughput to the worst.
 pub fn Ladder.ranking(self, peer: Peer, size: Size) -> List<Int> {
+  claim every mode: Int { result.has(mode) == (0 <= mode < @modes.size) }
+  claim every i in 0..result.size {
+    every j in i..result.size { @is_as_good(peer, size, result[i], result[j]) }
+  }
+
   @rungs(peer, size).map(rung => rung.mode)
 }
 
@@ -226,14 +231,10 @@ pub spec fn Ladder.credit_of(self, peer: Peer, size: Size) -> Int {
   if @link(peer, size) is some(link) { link.sampler.credit } else { 0 }
 }
 
-// Whether a mode takes no longer for each delivery than another does, to the picosecond.
+// Whether a mode delivers at least as many messages in a given time as another does.
 spec fn Ladder.is_as_good(self, peer: Peer, size: Size, mode: Int, other: Int) -> Bool {
-  rate = @stats_of(peer, size, mode).success_ppm
-  other_rate = @stats_of(peer, size, other).success_ppm
-  other_rate == 0
-    or (rate > 0
-      and attempt_picoseconds(@modes[mode], size) * perfect / rate
-        <= attempt_picoseconds(@modes[other], size) * perfect / other_rate)
+  @stats_of(peer, size, mode).success_ppm * attempt_picoseconds(@modes[other], size)
+    >= @stats_of(peer, size, other).success_ppm * attempt_picoseconds(@modes[mode], size)
 }
 
 // Whether a mode that never failed would deliver more messages in a given time than another does.

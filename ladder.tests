@@ -240,3 +240,10 @@ test "a forgotten peer starts over, and the others don't" {
   expect ladder.ranking("buoy", each(10, 1000)) == [slow, medium, fast]
   expect ladder.ranking("mast", 1000) == [medium, slow, fast]
 }
+
+test "success rates decide the ranking, however short the attempts are" {
+  var ladder = Ladder<Text>.new([Mode { bits_per_second: 1000 }, Mode { bits_per_second: 1000 }])
+  teach(edit ladder, 0, 60, size: 0)
+  teach(edit ladder, 1, 100, size: 0)
+  expect ladder.ranking("buoy", 0) == [1, 0]
+}

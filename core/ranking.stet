@@ -1,10 +1,7 @@
 // Ranks a link's modes by useful throughput, for one size of message.
 
-import ./history { History, Stats, perfect }
+import ./history { History, Stats }
 import ./modes { AttemptTime, BitsPerSecond, Mode, Picoseconds, attempt_picoseconds }
-
-// Longer than any real time per delivery.
-const never_delivers: i128 = 1 << 121
 
 // One mode as a way to send one message.
 pub data Rung {
@@ -24,18 +21,24 @@ pub fn rank(modes: [Mode], history: History, size: Size) -> List<Rung> {
   }
 
   claim every mode in 0..modes.size { result.has(rung_for(modes, history, size, mode)) }
-  claim every i in 0..result.size {
-    every j in i..result.size {
-      result[i].time_per_delivery() <= result[j].time_per_delivery()
-    }
-  }
+  claim is_ranked(result)
 
   var rungs = List.filled_by(modes.size, mode => rung_for(modes, history, size, mode))
+  prove every a: Rung, b: Rung, c: Rung {
+    if a.outperforms(c) { a.outperforms(b) or b.outperforms(c) }
+  } by {
+    outperforming_is_an_order(a, b, c)
+  }
 
-  // Among modes that aren't known to deliver, an untried one is the better hope. Any other tie goes
-  // to the slower mode, as the sturdier.
-  rungs.sort_by(rung => (rung.time_per_delivery(), rung.is_dead(), rung.bits_per_second))
+  rungs.sort_with(ranks_before)
   rungs
+}
+
+// Among modes that aren't known to deliver, an untried one is the better hope. Any other tie goes
+// to the slower mode, as the sturdier.
+fn ranks_before(a: Rung, b: Rung) -> Bool {
+  if a.outperforms(b) or b.outperforms(a) { return a.outperforms(b) }
+  (a.is_dead(), a.bits_per_second) < (b.is_dead(), b.bits_per_second)
 }
 
 // The rungs come best first.
@@ -55,11 +58,10 @@ pub fn rung_for(modes: [Mode], history: History, size: Size, mode: Int) -> Rung 
   }
 }
 
-// Returns the picoseconds that are spent for each message that gets through. The shortest has the
-// best throughput, and unlike throughput, this also ranks modes for an empty message.
-pub fn Rung.time_per_delivery(self) -> i128 {
-  if @stats.success_ppm == 0 { return never_delivers }
-  @attempt_picoseconds * perfect / @stats.success_ppm
+// Whether this delivers more messages in a given time than the other does. That's each one's
+// success rate over its attempt's time, multiplied out so that no division rounds it.
+pub fn Rung.outperforms(self, other: Rung) -> Bool {
+  @stats.success_ppm * other.attempt_picoseconds > other.stats.success_ppm * @attempt_picoseconds
 }
 
 pub fn Rung.fits(self, time: Duration) -> Bool { @attempt_time is some(needed) and needed <= time }
@@ -68,7 +70,7 @@ fn Rung.is_dead(self) -> Bool { @stats.attempts > 0 and @stats.success_ppm == 0 
 
 pub spec fn is_ranked(rungs: [Rung]) -> Bool {
   (every rung in rungs { is_timed(rung) }) and every i in 0..rungs.size {
-    every j in i..rungs.size { rungs[i].time_per_delivery() <= rungs[j].time_per_delivery() }
+    every j in i..rungs.size { not rungs[j].outperforms(rungs[i]) }
   }
 }
 
@@ -77,4 +79,8 @@ spec fn is_timed(rung: Rung) -> Bool {
   every time: Duration {
     rung.fits(time) == (rung.attempt_picoseconds <= time.micros() * 1_000_000)
   }
+}
+
+pub proof fn outperforming_is_an_order(a: Rung, b: Rung, c: Rung) {
+  claim if a.outperforms(c) { a.outperforms(b) or b.outperforms(c) }
 }

@@ -55,19 +55,38 @@ fn is_put_off(message_number: Int) -> Bool {
 fn Sampler.longest_waiting(self, rungs: [Rung], allowance: Duration) -> Rung? {
   claim if result is some(rung) { rungs.has(rung) and rung.fits(allowance) }
   claim if is_ranked(rungs) and result is some(rung) {
-    every other in rungs { rung.attempt_picoseconds < other.time_per_delivery() }
+    every other in rungs { could_beat(rung, other) }
   }
 
   best = try best_that_fits(rungs, allowance)
+  prove every rung in rungs {
+    every other in rungs {
+      if is_ranked(rungs) and rung.fits(allowance) and could_replace(rung, best) {
+        could_beat(rung, other)
+      }
+    }
+  } by {
+    beating_the_best_is_enough(rung, best, other)
+  }
+
   hopefuls = rungs.filter(rung => rung.fits(allowance) and could_replace(rung, best))
   hopefuls.min_by(rung => (@last_sampled.get(rung.mode) else 0, rung.attempt_picoseconds))
 }
 
-// With perfect delivery, a mode's time per delivery would be that of one attempt.
+// Whether perfect delivery would beat the best mode. Its time was rounded up, so a picosecond is
+// taken off, or a tie could pass for a win.
 fn could_replace(rung: Rung, best: Rung) -> Bool {
-  rung.mode != best.mode and rung.attempt_picoseconds < best.time_per_delivery()
+  rung.mode != best.mode
+    and perfect * (best.attempt_picoseconds - 1)
+      >= best.stats.success_ppm * rung.attempt_picoseconds
 }
 
 spec fn could_beat(rung: Rung, other: Rung) -> Bool {
   perfect * other.attempt_picoseconds > other.stats.success_ppm * rung.attempt_picoseconds
+}
+
+// Any other mode is either no better than the best one that fits, or too slow to fit.
+proof fn beating_the_best_is_enough(rung: Rung, best: Rung, other: Rung) {
+  claim if could_replace(rung, best) and not other.outperforms(best) { could_beat(rung, other) }
+  claim if rung.attempt_picoseconds < other.attempt_picoseconds { could_beat(rung, other) }
 }
