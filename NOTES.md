@@ -12,3 +12,12 @@
 4. No more than the share of messages that I chose are samples.
 5. A mode is never sampled if even perfect delivery wouldn't beat the current best.
 6. Only the attempts that I report are counted, each once, and only for their own peer, size and mode.
+
+## Other rules
+- In a chain, each attempt's time is rounded up to a whole microsecond, and is never less than one.
+- Modes that aren't known to deliver rank last, untried ones before those whose rate is 0. Any other tie goes to the lower speed, and then to the earlier in the list.
+- The most reliable mode is the one with the highest success rate, or the slower of two with the same. If it's also the runner-up, no other mode takes the runner-up's step.
+- Modes that are worth sampling take turns, starting with the quickest.
+- A sample that's due waits one more message on average, so a share of 10% gives about 9%, and 100% about half. The same calls always give the same chains.
+- Unused share isn't saved up beyond one sample, and a refused message earns none.
+- A report needn't match a planned chain. Any attempt that was made can be reported, in any order.
