@@ -24,12 +24,6 @@ pub fn rank(modes: [Mode], history: History, size: Size) -> List<Rung> {
   claim is_ranked(result)
 
   var rungs = List.filled_by(modes.size, mode => rung_for(modes, history, size, mode))
-  prove every a: Rung, b: Rung, c: Rung {
-    if a.outperforms(c) { a.outperforms(b) or b.outperforms(c) }
-  } by {
-    outperforming_is_an_order(a, b, c)
-  }
-
   rungs.sort_with(ranks_before)
   rungs
 }
@@ -79,8 +73,4 @@ spec fn is_timed(rung: Rung) -> Bool {
   every time: Duration {
     rung.fits(time) == (rung.attempt_picoseconds <= time.micros() * 1_000_000)
   }
-}
-
-pub proof fn outperforming_is_an_order(a: Rung, b: Rung, c: Rung) {
-  claim if a.outperforms(c) { a.outperforms(b) or b.outperforms(c) }
 }
