@@ -33,6 +33,23 @@ test "a mode that isn't listed is refused" {
   expect "{Problem.unknown_mode(mode)}" == "the ladder has no mode {mode}"
 }
 
+test "the default options are those in the README" {
+  expect Ladder<Text>.new(three_modes).options == Options {
+    sample_percent: 10,
+    attempts_per_mode: 2,
+    memory: 50,
+    size_limits: [16, 64, 256, 1024, 4096, 16_384, 65_536],
+  }
+}
+
+test "each default size class ends at four times the size of the one before" {
+  ladder = Ladder<Text>.new(three_modes)
+  class = each(0..7)
+  limit = 16 * 4.pow(class)
+  expect ladder.size_class(limit) == class and ladder.size_class(limit + 1) == class + 1
+  expect ladder.size_class(0) == 0 and ladder.size_class(1 << 56) == 7
+}
+
 test "size limits can be in any order, or left out" {
   unsorted = Ladder<Int>.new(three_modes, Options { size_limits: [100, 10] })
   expect [0, 10, 11, 100, 101].map(size => unsorted.size_class(size)) == [0, 0, 1, 1, 2]
