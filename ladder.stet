@@ -194,8 +194,13 @@ pub fn Ladder.stats(self, peer: Peer, size: Size, mode: Int) -> Stats fails Prob
 // Returns all of the modes for this peer and size, from the best useful throughput to the worst.
 pub fn Ladder.ranking(self, peer: Peer, size: Size) -> List<Int> {
   claim every mode: Int { result.has(mode) == (0 <= mode < @modes.size) }
+  claim result.size == @modes.size and result.all_distinct(mode => mode)
   claim every i in 0..result.size {
     every j in i..result.size { @is_as_good(peer, size, result[i], result[j]) }
+  }
+
+  claim every j in 0..result.size {
+    every i in 0..j { @ranks_above(peer, size, result[i], result[j]) }
   }
 
   @rungs(peer, size).map(rung => rung.mode)
@@ -235,6 +240,24 @@ pub spec fn Ladder.credit_of(self, peer: Peer, size: Size) -> Int {
 spec fn Ladder.is_as_good(self, peer: Peer, size: Size, mode: Int, other: Int) -> Bool {
   @stats_of(peer, size, mode).success_ppm * attempt_picoseconds(@modes[other], size)
     >= @stats_of(peer, size, other).success_ppm * attempt_picoseconds(@modes[mode], size)
+}
+
+// The order of the ranking. Of two modes with the same throughput, one that's known to be dead goes
+// last, and otherwise the slower goes first, and then the earlier in the list.
+spec fn Ladder.ranks_above(self, peer: Peer, size: Size, mode: Int, other: Int) -> Bool {
+  if not @is_as_good(peer, size, other, mode) { return true }
+  if not @is_as_good(peer, size, mode, other) { return false }
+  if @is_dead(peer, size, mode) != @is_dead(peer, size, other) {
+    return @is_dead(peer, size, other)
+  }
+
+  speed = @modes[mode].bits_per_second
+  other_speed = @modes[other].bits_per_second
+  speed < other_speed or (speed == other_speed and mode < other)
+}
+
+spec fn Ladder.is_dead(self, peer: Peer, size: Size, mode: Int) -> Bool {
+  @stats_of(peer, size, mode).attempts > 0 and @stats_of(peer, size, mode).success_ppm == 0
 }
 
 // Whether a mode that never failed would deliver more messages in a given time than another does.

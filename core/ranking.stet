@@ -21,7 +21,14 @@ pub fn rank(modes: [Mode], history: History, size: Size) -> List<Rung> {
   }
 
   claim every mode in 0..modes.size { result.has(rung_for(modes, history, size, mode)) }
+  claim result.size == modes.size and result.all_distinct(rung => rung.mode)
   claim is_ranked(result)
+  claim every j in 0..result.size {
+    every i in 0..j {
+      ranks_before(result[i], result[j])
+        or (not ranks_before(result[j], result[i]) and result[i].mode < result[j].mode)
+    }
+  }
 
   var rungs = List.filled_by(modes.size, mode => rung_for(modes, history, size, mode))
   rungs.sort_with(ranks_before)
