@@ -5,10 +5,12 @@ pub module
 
 must only panic explicitly
 
+part proofs/rungs
+
 import ./core/chains
 import ./core/history { History, is_counted, perfect }
 import ./core/modes { attempt_picoseconds, fits }
-import ./core/ranking { Rung, rank }
+import ./core/ranking { Rung, best_that_fits, is_ranked, rank }
 import ./core/sampling { Sampler }
 
 pub type Mode = modes.Mode
@@ -111,14 +113,21 @@ pub fn Ladder.plan(
 
   claim if succeeds and not result.is_sample {
     every other, mode in @modes {
-      if fits(mode, size, allowance) { @is_as_good(peer, size, result.steps[0].mode, other) }
+      if fits(mode, size, allowance) {
+        (old self).is_as_good(peer, size, result.steps[0].mode, other)
+      }
     }
   }
 
+  // A sample is never of the best mode, and every other chain starts in it.
+  claim if succeeds {
+    result.is_sample != (old self).is_best(peer, size, allowance, result.steps[0].mode)
+  }
+
   claim if succeeds and result.is_sample {
-    may_sample
-      and result.steps[0].attempts == 1
-      and every other in 0..@modes.size { @could_beat(peer, size, result.steps[0].mode, other) }
+    may_sample and result.steps[0].attempts == 1 and every other in 0..@modes.size {
+      (old self).could_beat(peer, size, result.steps[0].mode, other)
+    }
   }
 
   claim every any_peer: Peer, any_size: Size, mode: Int {
@@ -143,6 +152,8 @@ pub fn Ladder.plan(
   edit links = @peers.get_or_insert_by(peer, () => Map())
   edit link = links.get_or_insert_by(class, () => Link.new(@modes.size, @options))
   sample = link.sampler.next(rungs, allowance, may_sample)
+  proof first_rung_is_best(old self, peer, size, rungs, allowance)
+  proof if sample is some(rung) { sample_could_win(old self, peer, size, rungs, rung) }
   chains.build(rungs, sample, allowance, @options.attempts_per_mode)
 }
 
@@ -212,6 +223,8 @@ pub fn Ladder.size_class(self, size: Size) -> Int {
 }
 
 fn Ladder.rungs(self, peer: Peer, size: Size) -> List<Rung> {
+  claim @is_ranking(peer, size, result)
+
   link = @link(peer, size) else return rank(@modes, History.new(@modes.size), size)
   rank(@modes, link.history, size)
 }
@@ -238,8 +251,19 @@ pub spec fn Ladder.credit_of(self, peer: Peer, size: Size) -> Int {
 
 // Whether a mode delivers at least as many messages in a given time as another does.
 spec fn Ladder.is_as_good(self, peer: Peer, size: Size, mode: Int, other: Int) -> Bool {
+  opaque
+
   @stats_of(peer, size, mode).success_ppm * attempt_picoseconds(@modes[other], size)
     >= @stats_of(peer, size, other).success_ppm * attempt_picoseconds(@modes[mode], size)
+}
+
+// Whether a mode is the first in the ranking, of those that fit this time.
+spec fn Ladder.is_best(self, peer: Peer, size: Size, time: Duration, mode: Int) -> Bool {
+  opaque
+
+  fits(@modes[mode], size, time) and every other in 0..@modes.size {
+    other == mode or not fits(@modes[other], size, time) or @ranks_above(peer, size, mode, other)
+  }
 }
 
 // The order of the ranking. Of two modes with the same throughput, one that's known to be dead goes
@@ -262,6 +286,8 @@ spec fn Ladder.is_dead(self, peer: Peer, size: Size, mode: Int) -> Bool {
 
 // Whether a mode that never failed would deliver more messages in a given time than another does.
 spec fn Ladder.could_beat(self, peer: Peer, size: Size, mode: Int, other: Int) -> Bool {
+  opaque
+
   perfect * attempt_picoseconds(@modes[other], size)
     > @stats_of(peer, size, other).success_ppm * attempt_picoseconds(@modes[mode], size)
 }

@@ -25,6 +25,10 @@ pub fn Sampler.next(edit self, rungs: [Rung], allowance: Duration, may_sample: B
   claim @percent == old @percent
   claim @credit <= old @credit + @percent - if result is none { 0 } else { 100 }
   claim if result is some(rung) { may_sample and rungs.has(rung) and rung.fits(allowance) }
+  claim if result is some(rung) {
+    best_that_fits(rungs, allowance) is some(best) and rung.mode != best.mode
+  }
+
   claim if is_ranked(rungs) and result is some(rung) {
     every other in rungs { could_beat(rung, other) }
   }
@@ -54,6 +58,10 @@ fn is_put_off(message_number: Int) -> Bool {
 // The modes that are worth sampling take turns, starting from the quickest.
 fn Sampler.longest_waiting(self, rungs: [Rung], allowance: Duration) -> Rung? {
   claim if result is some(rung) { rungs.has(rung) and rung.fits(allowance) }
+  claim if result is some(rung) {
+    best_that_fits(rungs, allowance) is some(best) and rung.mode != best.mode
+  }
+
   claim if is_ranked(rungs) and result is some(rung) {
     every other in rungs { could_beat(rung, other) }
   }
@@ -81,7 +89,7 @@ fn could_replace(rung: Rung, best: Rung) -> Bool {
       >= best.stats.success_ppm * rung.attempt_picoseconds
 }
 
-spec fn could_beat(rung: Rung, other: Rung) -> Bool {
+pub spec fn could_beat(rung: Rung, other: Rung) -> Bool {
   perfect * other.attempt_picoseconds > other.stats.success_ppm * rung.attempt_picoseconds
 }
 

@@ -1,0 +1,59 @@
+// The core modules make their claims about rungs. These lemmas restate them for the ladder's modes.
+
+part of ladder
+
+// Whether there's one rung for each mode, best first.
+spec fn Ladder.is_ranking(self, peer: Peer, size: Size, rungs: [Rung]) -> Bool {
+  is_ranked(rungs)
+    and rungs.size == @modes.size
+    and (every rung in rungs { 0 <= rung.mode < @modes.size and @has_rung(peer, size, rung) })
+    and (every mode in 0..@modes.size {
+      any rung in rungs { rung.mode == mode }
+    })
+    and every j in 0..rungs.size {
+      every i in 0..j { @ranks_above(peer, size, rungs[i].mode, rungs[j].mode) }
+    }
+}
+
+// Whether a rung holds its mode's own speed, times and rate.
+spec fn Ladder.has_rung(self, peer: Peer, size: Size, rung: Rung) -> Bool {
+  mode = @modes[rung.mode]
+  rung.bits_per_second == mode.bits_per_second
+    and rung.attempt_picoseconds == attempt_picoseconds(mode, size)
+    and rung.stats == @stats_of(peer, size, rung.mode)
+    and every time: Duration { rung.fits(time) == fits(mode, size, time) }
+}
+
+proof fn first_rung_is_best<Peer: Key + Copy + Owned>(
+  ladder: Ladder<Peer>,
+  peer: Peer,
+  size: Size,
+  rungs: [Rung],
+  time: Duration,
+) {
+  require ladder.is_ranking(peer, size, rungs)
+
+  claim every mode in 0..ladder.modes.size {
+    ladder.is_best(peer, size, time, mode)
+      == (best_that_fits(rungs, time) is some(best) and best.mode == mode)
+  }
+
+  claim if best_that_fits(rungs, time) is some(best) {
+    every other, mode in ladder.modes {
+      if fits(mode, size, time) { ladder.is_as_good(peer, size, best.mode, other) }
+    }
+  }
+}
+
+proof fn sample_could_win<Peer: Key + Copy + Owned>(
+  ladder: Ladder<Peer>,
+  peer: Peer,
+  size: Size,
+  rungs: [Rung],
+  sample: Rung,
+) {
+  require ladder.is_ranking(peer, size, rungs), rungs.has(sample)
+  require every other in rungs { sampling.could_beat(sample, other) }
+
+  claim every other in 0..ladder.modes.size { ladder.could_beat(peer, size, sample.mode, other) }
+}
