@@ -111,6 +111,17 @@ pub fn Ladder.plan(
     result.steps.sum(step => step.attempts * step.attempt_time.micros()) <= allowance.micros()
   }
 
+  // No step asks for more time than its mode needs.
+  claim if succeeds {
+    every step in result.steps { @modes[step.mode].attempt_time(size) == step.attempt_time }
+  }
+
+  claim if succeeds {
+    result.steps.size <= 4
+      and result.steps.all_distinct(step => step.mode)
+      and every step in result.steps { step.attempts <= @options.attempts_per_mode }
+  }
+
   claim if succeeds and not result.is_sample {
     every other, mode in @modes {
       if fits(mode, size, allowance) {

@@ -16,6 +16,7 @@ pub type Chain {
   pub readonly is_sample: Bool = false,
 }
   claim @worst_case >= 0s
+  claim @steps.all_distinct(step => step.mode)
   claim @worst_case.micros() == @steps.sum(step => step.attempts * step.attempt_time.micros())
 
 // The rungs come best first. The chain is empty if none of them fits.
@@ -32,6 +33,8 @@ pub fn build(
     any rung in rungs { is_step_of(step, rung) }
   }
 
+  claim result.steps.size <= 4
+  claim every step in result.steps { step.attempts <= attempts_per_mode }
   claim result.is_sample == (sample is not none)
   claim if sample is some(rung) {
     result.steps.first() is some(step) and is_step_of(step, rung) and step.attempts == 1

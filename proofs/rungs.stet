@@ -20,6 +20,7 @@ spec fn Ladder.has_rung(self, peer: Peer, size: Size, rung: Rung) -> Bool {
   mode = @modes[rung.mode]
   rung.bits_per_second == mode.bits_per_second
     and rung.attempt_picoseconds == attempt_picoseconds(mode, size)
+    and rung.attempt_time == mode.attempt_time(size)
     and rung.stats == @stats_of(peer, size, rung.mode)
     and every time: Duration { rung.fits(time) == fits(mode, size, time) }
 }
