@@ -122,6 +122,24 @@ pub fn Ladder.plan(
       and every step in result.steps { step.attempts <= @options.attempts_per_mode }
   }
 
+  // Apart from a sample, a mode only goes short of attempts if there's no time left for another.
+  claim if succeeds {
+    every at, step in result.steps {
+      (result.is_sample and at == 0)
+        or step.attempts == @options.attempts_per_mode
+        or step.attempt_time > allowance - result.worst_case
+    }
+  }
+
+  // The last resort: no mode that's slower than all of the chain's would fit in the time left over.
+  claim if succeeds {
+    every mode in @modes {
+      if fits(mode, size, allowance - result.worst_case) {
+        any step in result.steps { @modes[step.mode].bits_per_second <= mode.bits_per_second }
+      }
+    }
+  }
+
   claim if succeeds and not result.is_sample {
     every other, mode in @modes {
       if fits(mode, size, allowance) {

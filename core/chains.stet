@@ -26,6 +26,7 @@ pub fn build(
   allowance: Duration,
   attempts_per_mode: Attempts,
 ) -> Chain {
+  proved require rungs.all_distinct(rung => rung.mode)
   proved require if sample is some(rung) { rungs.has(rung) and rung.fits(allowance) }
 
   claim result.steps.is_empty() or result.worst_case <= allowance
@@ -35,6 +36,8 @@ pub fn build(
 
   claim result.steps.size <= 4
   claim every step in result.steps { step.attempts <= attempts_per_mode }
+  claim result.has_all_retries(attempts_per_mode, allowance)
+  claim result.has_last_resort(rungs, allowance)
   claim result.is_sample == (sample is not none)
   claim if sample is some(rung) {
     result.steps.first() is some(step) and is_step_of(step, rung) and step.attempts == 1
@@ -52,6 +55,8 @@ pub fn build(
   safest = safest_after(best, unused, allowance - chain.worst_case)
   early_limit = allowance - (safest?.attempt_time else 0s)
   chain.add(best, attempts_per_mode, early_limit)
+  prove chain.has_all_retries(attempts_per_mode, early_limit)
+  prove if safest is some(rung) { chain.can_add(rung, allowance) }
 
   // A sample takes the runner-up's place, so that a chain never has more than four steps. The
   // safest mode may itself be the runner-up, and then a worse one shouldn't go before it.
@@ -60,12 +65,21 @@ pub fn build(
     chain.add(rung, attempts_per_mode, early_limit)
   }
 
+  prove chain.has_all_retries(attempts_per_mode, early_limit)
+  prove if safest is some(rung) { chain.can_add(rung, allowance) }
   if safest is some(rung) { chain.add(rung, attempts_per_mode, allowance) }
+  prove chain.has_all_retries(attempts_per_mode, allowance)
 
   // The rates lag behind a sudden fade, so the last resort goes by speed alone.
   usable = rungs.filter(rung => chain.has_mode(rung.mode) or chain.has_room(rung, allowance))
   if usable.min_by(rung => rung.bits_per_second) is some(slowest) {
+    prove every other in rungs {
+      if chain.has_room(other, allowance) { slowest.bits_per_second <= other.bits_per_second }
+    }
+
+    prove rungs.has(slowest)
     chain.add(slowest, attempts_per_mode, allowance)
+    prove chain.has_mode(slowest.mode)
   }
 
   chain
@@ -73,6 +87,13 @@ pub fn build(
 
 // Returns the safest mode that's safer than the best, and fits after one attempt in that.
 fn safest_after(best: Rung, rungs: [Rung], time: Duration) -> Rung? {
+  claim if result is some(rung) {
+    rungs.has(rung)
+      and rung != best
+      and best.attempt_time is some(first)
+      and rung.fits(time - first)
+  }
+
   left = time - try best.attempt_time
   safer = rungs.filter(rung => safety(rung) > safety(best) and rung.fits(left))
   safer.max_by(safety)
@@ -97,6 +118,7 @@ fn Chain.add(edit self, rung: Rung, most: Attempts, limit: Duration) {
       and @steps == old @steps + [step]
       and is_step_of(step, rung)
       and step.attempts <= most
+      and (step.attempts == most or step.attempt_time > limit - @worst_case)
   } else {
     self == old self
   }
@@ -110,4 +132,22 @@ fn Chain.add(edit self, rung: Rung, most: Attempts, limit: Duration) {
 
 spec fn is_step_of(step: Step, rung: Rung) -> Bool {
   step.mode == rung.mode and rung.attempt_time == step.attempt_time
+}
+
+// Whether each step but a sample has the most attempts, or else another would end past the limit.
+spec fn Chain.has_all_retries(self, most: Int, limit: Duration) -> Bool {
+  every at, step in @steps {
+    (@is_sample and at == 0) or step.attempts == most or step.attempt_time > limit - @worst_case
+  }
+}
+
+// Whether no rung that's slower than all of the chain's would fit in the time left over.
+spec fn Chain.has_last_resort(self, rungs: [Rung], limit: Duration) -> Bool {
+  every other in rungs {
+    if @has_room(other, limit) {
+      any rung in rungs {
+        @has_mode(rung.mode) and rung.bits_per_second <= other.bits_per_second
+      }
+    }
+  }
 }

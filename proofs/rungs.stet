@@ -5,7 +5,7 @@ part of ladder
 // Whether there's one rung for each mode, best first.
 spec fn Ladder.is_ranking(self, peer: Peer, size: Size, rungs: [Rung]) -> Bool {
   is_ranked(rungs)
-    and rungs.size == @modes.size
+    and rungs.all_distinct(rung => rung.mode)
     and (every rung in rungs { 0 <= rung.mode < @modes.size and @has_rung(peer, size, rung) })
     and (every mode in 0..@modes.size {
       any rung in rungs { rung.mode == mode }
