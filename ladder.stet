@@ -131,15 +131,6 @@ pub fn Ladder.plan(
     }
   }
 
-  // The last resort: no mode that's slower than all of the chain's would fit in the time left over.
-  claim if succeeds {
-    every mode in @modes {
-      if fits(mode, size, allowance - result.worst_case) {
-        any step in result.steps { @modes[step.mode].bits_per_second <= mode.bits_per_second }
-      }
-    }
-  }
-
   claim if succeeds and not result.is_sample {
     every other, mode in @modes {
       if fits(mode, size, allowance) {
@@ -157,6 +148,12 @@ pub fn Ladder.plan(
     may_sample and result.steps[0].attempts == 1 and every other in 0..@modes.size {
       (old self).could_beat(peer, size, result.steps[0].mode, other)
     }
+  }
+
+  claim if succeeds { (old self).has_safest(peer, size, allowance, result) }
+  claim if succeeds { (old self).has_last_resort(size, allowance, result) }
+  claim if succeeds and result.is_sample {
+    (old self).has_best_behind_sample(peer, size, allowance, result)
   }
 
   claim every any_peer: Peer, any_size: Size, mode: Int {
@@ -183,7 +180,9 @@ pub fn Ladder.plan(
   sample = link.sampler.next(rungs, allowance, may_sample)
   proof first_rung_is_best(old self, peer, size, rungs, allowance)
   proof if sample is some(rung) { sample_could_win(old self, peer, size, rungs, rung) }
-  chains.build(rungs, sample, allowance, @options.attempts_per_mode)
+  chain = chains.build(rungs, sample, allowance, @options.attempts_per_mode)
+  proof fallback_holds_for_modes(old self, peer, size, rungs, allowance, chain)
+  chain
 }
 
 // Counts one attempt that was really made, to send `size` bytes to the peer in this mode.
@@ -319,4 +318,46 @@ spec fn Ladder.could_beat(self, peer: Peer, size: Size, mode: Int, other: Int) -
 
   perfect * attempt_picoseconds(@modes[other], size)
     > @stats_of(peer, size, other).success_ppm * attempt_picoseconds(@modes[mode], size)
+}
+
+// Whether the chain has a mode that's as reliable as any that would fit after one attempt in the
+// best.
+spec fn Ladder.has_safest(self, peer: Peer, size: Size, allowance: Duration, chain: Chain) -> Bool {
+  opaque
+
+  every other, mode in @modes {
+    if fits(mode, size, chains.time_after_best(chain, allowance)) {
+      any step in chain.steps {
+        @stats_of(peer, size, step.mode).success_ppm >= @stats_of(peer, size, other).success_ppm
+      }
+    }
+  }
+}
+
+// Whether no mode that's slower than all of the chain's would fit in the time left over.
+spec fn Ladder.has_last_resort(self, size: Size, allowance: Duration, chain: Chain) -> Bool {
+  opaque
+
+  every mode in @modes {
+    if fits(mode, size, allowance - chain.worst_case) {
+      any step in chain.steps { @modes[step.mode].bits_per_second <= mode.bits_per_second }
+    }
+  }
+}
+
+// Whether the second step is the best of the other modes that fit after the first, if any do.
+spec fn Ladder.has_best_behind_sample(
+  self,
+  peer: Peer,
+  size: Size,
+  allowance: Duration,
+  chain: Chain,
+) -> Bool {
+  opaque
+
+  chain.steps.size > 0 and every other, mode in @modes {
+    if other != chain.steps[0].mode and fits(mode, size, allowance - chain.steps[0].attempt_time) {
+      chain.steps.size > 1 and @is_as_good(peer, size, chain.steps[1].mode, other)
+    }
+  }
 }

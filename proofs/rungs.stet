@@ -58,3 +58,22 @@ proof fn sample_could_win<Peer: Key + Copy + Owned>(
 
   claim every other in 0..ladder.modes.size { ladder.could_beat(peer, size, sample.mode, other) }
 }
+
+proof fn fallback_holds_for_modes<Peer: Key + Copy + Owned>(
+  ladder: Ladder<Peer>,
+  peer: Peer,
+  size: Size,
+  rungs: [Rung],
+  allowance: Duration,
+  chain: Chain,
+) {
+  require ladder.is_ranking(peer, size, rungs)
+  require every step in chain.steps { 0 <= step.mode < ladder.modes.size }
+  require chains.has_last_resort(chain, rungs, allowance)
+  require chains.has_safest(chain, rungs, chains.time_after_best(chain, allowance))
+  require if chain.is_sample { chains.has_best_behind_sample(chain, rungs, allowance) }
+
+  claim ladder.has_last_resort(size, allowance, chain)
+  claim ladder.has_safest(peer, size, allowance, chain)
+  claim if chain.is_sample { ladder.has_best_behind_sample(peer, size, allowance, chain) }
+}
