@@ -166,6 +166,21 @@ pub fn Ladder.plan(
       <= (old self).credit_of(peer, size) + @options.sample_percent
   }
 
+  // Sampling never stops: each message earns its credit, and a sample that's due is taken.
+  claim if succeeds {
+    cost = if result.is_sample { 100 } else { 0 }
+    @credit_of(peer, size)
+      == min((old self).credit_of(peer, size) + @options.sample_percent - cost, 99)
+  }
+
+  claim if succeeds {
+    @messages_of(peer, size) == (old self).messages_of(peer, size) + 1
+  }
+
+  claim if succeeds and may_sample and (old self).is_sample_due(peer, size) {
+    result.is_sample or not (old self).has_hopeful(peer, size, allowance)
+  }
+
   claim every other_peer: Peer, other_size: Size {
     (other_peer == peer and @size_class(other_size) == @size_class(size))
       or @credit_of(other_peer, other_size) == (old self).credit_of(other_peer, other_size)
@@ -179,6 +194,7 @@ pub fn Ladder.plan(
   edit link = links.get_or_insert_by(class, () => Link.new(@modes.size, @options))
   sample = link.sampler.next(rungs, allowance, may_sample)
   proof first_rung_is_best(old self, peer, size, rungs, allowance)
+  proof hopeful_has_a_rung(old self, peer, size, rungs, allowance)
   proof if sample is some(rung) { sample_could_win(old self, peer, size, rungs, rung) }
   chain = chains.build(rungs, sample, allowance, @options.attempts_per_mode)
   proof fallback_holds_for_modes(old self, peer, size, rungs, allowance, chain)
@@ -275,6 +291,32 @@ pub spec fn Ladder.credit_of(self, peer: Peer, size: Size) -> Int {
   claim 0 <= result < 100
 
   if @link(peer, size) is some(link) { link.sampler.credit } else { 0 }
+}
+
+// How many chains a link has been given.
+spec fn Ladder.messages_of(self, peer: Peer, size: Size) -> Int {
+  if @link(peer, size) is some(link) { link.sampler.messages } else { 0 }
+}
+
+// Whether a link's next message brings its credit up to a whole sample, and wins the coin toss.
+spec fn Ladder.is_sample_due(self, peer: Peer, size: Size) -> Bool {
+  @credit_of(peer, size) + @options.sample_percent >= 100
+    and not sampling.is_put_off(@messages_of(peer, size))
+}
+
+// Whether another mode fits, and if it never failed would still match the best one after a
+// picosecond was taken off the best one's time.
+spec fn Ladder.has_hopeful(self, peer: Peer, size: Size, allowance: Duration) -> Bool {
+  opaque
+
+  any best in 0..@modes.size {
+    @is_best(peer, size, allowance, best) and any other in 0..@modes.size {
+      other != best
+        and fits(@modes[other], size, allowance)
+        and perfect * (attempt_picoseconds(@modes[best], size) - 1)
+          >= @stats_of(peer, size, best).success_ppm * attempt_picoseconds(@modes[other], size)
+    }
+  }
 }
 
 // Whether a mode delivers at least as many messages in a given time as another does.

@@ -193,6 +193,20 @@ test "sampling uses most of its share, and no more" {
   expect least <= samples(edit ladder, 2000).size <= 20 * percent
 }
 
+test "a link goes on sampling about 9% of its messages by default, with the modes in turn" {
+  var ladder = taught(100, 0, 0)
+  for _ in 0..70 {
+    sampled = samples(edit ladder, 1000).map(chain => chain.steps[0].mode)
+    expect 85 <= sampled.size <= 100
+    expect every at in 1..sampled.size { sampled[at] != sampled[at - 1] }
+  }
+}
+
+test "a share of 100% samples about half of the messages" {
+  var ladder = taught(100, 0, 0, Options { sample_percent: 100 })
+  expect 900 <= samples(edit ladder, 2000).size <= 1100
+}
+
 test "the modes that could win take turns, quickest first" {
   var ladder = taught(100, 0, 0)
   sampled = samples(edit ladder, 100).map(chain => chain.steps[0].mode)

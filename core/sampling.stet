@@ -11,7 +11,7 @@ pub type Percent = Int where 0 <= it <= 100
 pub type Sampler {
   pub readonly percent: Percent,
   pub readonly credit: Credit = 0,
-  messages: Int = 0,
+  pub readonly messages: Int = 0,
   // For each mode, the number of the message that last sampled it.
   last_sampled: Map<Int, Int> = Map(),
 }
@@ -23,7 +23,12 @@ pub fn Sampler.new(percent: Percent) -> Sampler { Sampler { percent } }
 // Counts a message, and returns the mode that it should sample, if any. The rungs come best first.
 pub fn Sampler.next(edit self, rungs: [Rung], allowance: Duration, may_sample: Bool) -> Rung? {
   claim @percent == old @percent
-  claim @credit <= old @credit + @percent - if result is none { 0 } else { 100 }
+  claim @messages == old @messages + 1
+  claim @credit == min(old @credit + @percent - if result is none { 0 } else { 100 }, 99)
+  claim if may_sample and old @credit + @percent >= 100 and not is_put_off(old @messages) {
+    (result is not none) == has_hopeful(rungs, allowance)
+  }
+
   claim if result is some(rung) { may_sample and rungs.has(rung) and rung.fits(allowance) }
   claim if result is some(rung) {
     best_that_fits(rungs, allowance) is some(best) and rung.mode != best.mode
@@ -50,13 +55,14 @@ pub fn Sampler.next(edit self, rungs: [Rung], allowance: Duration, may_sample: B
 
 // A repeatable coin toss. Evenly spaced samples could keep landing on the same kind of message in
 // traffic that has a rhythm, and never try the modes that only fit the other kinds.
-fn is_put_off(message_number: Int) -> Bool {
+pub fn is_put_off(message_number: Int) -> Bool {
   var coin = random.stream(0, message_number)
   coin.below(2) == 0
 }
 
 // The modes that are worth sampling take turns, starting from the quickest.
 fn Sampler.longest_waiting(self, rungs: [Rung], allowance: Duration) -> Rung? {
+  claim (result is not none) == has_hopeful(rungs, allowance)
   claim if result is some(rung) { rungs.has(rung) and rung.fits(allowance) }
   claim if result is some(rung) {
     best_that_fits(rungs, allowance) is some(best) and rung.mode != best.mode
@@ -87,6 +93,12 @@ fn could_replace(rung: Rung, best: Rung) -> Bool {
   rung.mode != best.mode
     and perfect * (best.attempt_picoseconds - 1)
       >= best.stats.success_ppm * rung.attempt_picoseconds
+}
+
+// Whether some mode that fits could replace the best one that does.
+pub spec fn has_hopeful(rungs: [Rung], allowance: Duration) -> Bool {
+  best_that_fits(rungs, allowance) is some(best)
+    and any rung in rungs { rung.fits(allowance) and could_replace(rung, best) }
 }
 
 pub spec fn could_beat(rung: Rung, other: Rung) -> Bool {

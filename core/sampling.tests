@@ -10,3 +10,10 @@ test "rounding doesn't turn a tie into a reason to sample" {
   expect not could_replace(slow, Rung { ..fast, stats: Stats { success_ppm: 500_000 } })
   expect could_replace(slow, Rung { ..fast, stats: Stats { success_ppm: 499_999 } })
 }
+
+test "the coin puts off about half of the samples, however old the link is" {
+  start = each(0, 1 << 16, 1 << 24, 1 << 31, 1 << 32, 1 << 53, Int.max_value() - 1000)
+  tosses = List.filled_by(1000, n => is_put_off(start + n))
+  expect 450 <= tosses.count(toss => toss) <= 550
+  expect tosses.chunks(20).all(run => run.has(false))
+}

@@ -77,3 +77,17 @@ proof fn fallback_holds_for_modes<Peer: Key + Copy + Owned>(
   claim ladder.has_safest(peer, size, allowance, chain)
   claim if chain.is_sample { ladder.has_best_behind_sample(peer, size, allowance, chain) }
 }
+
+proof fn hopeful_has_a_rung<Peer: Key + Copy + Owned>(
+  ladder: Ladder<Peer>,
+  peer: Peer,
+  size: Size,
+  rungs: [Rung],
+  allowance: Duration,
+) {
+  require ladder.is_ranking(peer, size, rungs)
+
+  claim if ladder.has_hopeful(peer, size, allowance) { sampling.has_hopeful(rungs, allowance) }
+
+  first_rung_is_best(ladder, peer, size, rungs, allowance)
+}
