@@ -186,6 +186,12 @@ pub fn Ladder.plan(
       or @credit_of(other_peer, other_size) == (old self).credit_of(other_peer, other_size)
   }
 
+  // Nothing else changes either, such as how far the old results have faded.
+  claim @keeps_other_links(old self, peer, size)
+  claim if (old self).link(peer, size) is some(before) {
+    @link(peer, size) is some(after) and after.history == before.history
+  }
+
   rungs = @rungs(peer, size)
   if not rungs.any(rung => rung.fits(allowance)) { fail :no_mode_fits }
 
@@ -219,6 +225,12 @@ pub fn Ladder.report(edit self, peer: Peer, size: Size, mode: Int, outcome: Outc
     @credit_of(any_peer, any_size) == (old self).credit_of(any_peer, any_size)
   }
 
+  // Other links' results don't fade, and this link's modes keep their turns to be sampled.
+  claim @keeps_other_links(old self, peer, size)
+  claim if (old self).link(peer, size) is some(before) {
+    @link(peer, size) is some(after) and identical(after.sampler, before.sampler)
+  }
+
   if not (0 <= mode < @modes.size) { fail :unknown_mode(mode) }
   class = @size_class(size)
   edit links = @peers.get_or_insert_by(peer, () => Map())
@@ -231,6 +243,11 @@ pub fn Ladder.forget(edit self, peer: Peer) {
   claim every size: Size, mode: Int { @stats_of(peer, size, mode) == Stats {} }
   claim every other: Peer, size: Size, mode: Int {
     other == peer or @stats_of(other, size, mode) == (old self).stats_of(other, size, mode)
+  }
+
+  claim not @peers.has(peer)
+  claim every other: Peer, size: Size {
+    other == peer or identical(@link(other, size), (old self).link(other, size))
   }
 
   @peers.swap_remove(peer)
@@ -291,6 +308,14 @@ pub spec fn Ladder.credit_of(self, peer: Peer, size: Size) -> Int {
   claim 0 <= result < 100
 
   if @link(peer, size) is some(link) { link.sampler.credit } else { 0 }
+}
+
+// Whether every link but this one is just as it was.
+spec fn Ladder.keeps_other_links(self, before: Ladder<Peer>, peer: Peer, size: Size) -> Bool {
+  every other_peer: Peer, other_size: Size {
+    (other_peer == peer and @size_class(other_size) == @size_class(size))
+      or identical(@link(other_peer, other_size), before.link(other_peer, other_size))
+  }
 }
 
 // How many chains a link has been given.

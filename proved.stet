@@ -1,5 +1,4 @@
-// A law about a whole run of calls. This file is only here for its proof, and users can't import
-// it.
+// Laws about several calls. This file is only here for its proofs, and users can't import it.
 
 import ./ladder { Ladder, Outcome }
 
@@ -32,4 +31,22 @@ pub fn count_samples(edit rates: Ladder<Text>, calls: [Call], peer: Text, size: 
   }
 
   counts
+}
+
+// The claims on links all go by `size_class`, so this says what that is: two sizes share a class
+// unless a limit lies between them.
+pub proof fn only_limits_part_sizes(rates: Ladder<Text>, smaller: Size, larger: Size) {
+  require smaller <= larger
+
+  claim (rates.size_class(smaller) != rates.size_class(larger))
+    == any limit in rates.options.size_limits { smaller <= limit < larger }
+
+  counts_differ_by_limits_between(rates.options.size_limits, smaller, larger)
+}
+
+proof fn counts_differ_by_limits_between(limits: [Size], smaller: Size, larger: Size) {
+  require smaller <= larger
+
+  claim limits.count(limit => larger > limit)
+    == limits.count(limit => smaller > limit) + limits.count(limit => smaller <= limit < larger)
 }
