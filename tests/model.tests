@@ -1,0 +1,138 @@
+// Compares whole chains with a plain model of what README.md and NOTES.md say is in one. The model
+// takes the ranking and the rates from the ladder, and whether a message is a sample from its
+// chain.
+
+import ladder { Ladder, Mode, Options }
+import random
+
+// This takes a whole number of milliseconds at each speed. There are so few speeds and overheads
+// that modes often tie, and an allowance is often used up exactly.
+const size = 1500
+const megabits = [1, 2, 3, 4, 6, 12]
+
+fn ms(rates: Ladder<Int>, mode: Int) -> Int {
+  rates.modes[mode].overhead.ms() + 8 * size * 1000 / speed(rates, mode)
+}
+
+fn speed(rates: Ladder<Int>, mode: Int) -> Int { rates.modes[mode].bits_per_second }
+
+fn rate(rates: Ladder<Int>, mode: Int) -> Int { rates.stats(0, size, mode).success_ppm }
+
+// Each step is a mode and its attempts.
+data Draft { steps: List<(Int, Int)> = [], ms_left: Int }
+
+fn Draft.has(self, mode: Int) -> Bool { @steps.any(step => step.0 == mode) }
+
+fn Draft.give(edit self, rates: Ladder<Int>, mode: Int, most: Int) {
+  var attempts = 0
+  while attempts < most and ms(rates, mode) <= @ms_left {
+    attempts += 1
+    @ms_left -= ms(rates, mode)
+  }
+
+  @steps.push((mode, attempts))
+}
+
+fn expected_steps(rates: Ladder<Int>, sample: Int?, allowance_ms: Int) -> List<(Int, Int)> {
+  most = rates.options.attempts_per_mode
+  ranking = rates.ranking(0, size)
+  var draft = Draft { ms_left: allowance_ms }
+  if sample is some(mode) { draft.give(rates, mode, 1) }
+
+  usable = ranking.filter(mode => mode != sample and ms(rates, mode) <= draft.ms_left)
+  best = usable.first() else return draft.steps
+  var safest = best
+  for mode in usable {
+    is_safer = rate(rates, mode) > rate(rates, safest)
+      or (rate(rates, mode) == rate(rates, safest) and speed(rates, mode) < speed(rates, safest))
+    if is_safer and ms(rates, best) + ms(rates, mode) <= draft.ms_left { safest = mode }
+  }
+
+  set_aside = if safest == best { 0 } else { ms(rates, safest) }
+  draft.ms_left -= set_aside
+  draft.give(rates, best, most)
+  for mode in usable[1..] {
+    if sample is not none or mode == safest { break }
+    if ms(rates, mode) <= draft.ms_left {
+      draft.give(rates, mode, most)
+      break
+    }
+  }
+
+  draft.ms_left += set_aside
+  if safest != best { draft.give(rates, safest, most) }
+
+  for mode in ranking.sorted_by(mode => speed(rates, mode)) {
+    if draft.has(mode) { break }
+    if ms(rates, mode) <= draft.ms_left {
+      draft.give(rates, mode, most)
+      break
+    }
+  }
+
+  draft.steps
+}
+
+// Of the modes that could beat the best, returns the quickest that hasn't been sampled, or else the
+// one that was sampled longest ago.
+fn expected_sample(rates: Ladder<Int>, sampled: [Int], allowance_ms: Int) -> Int? {
+  usable = rates.ranking(0, size).filter(mode => ms(rates, mode) <= allowance_ms)
+  best = usable[0]
+  hopefuls =
+    usable[1..].filter(mode => 1_000_000 * ms(rates, best) > rate(rates, best) * ms(rates, mode))
+
+  hopefuls.filter(mode => not sampled.has(mode)).min_by(mode => ms(rates, mode))
+    else hopefuls.min_by(mode => sampled.find_last_where(other => other == mode) else 0)
+}
+
+fn random_ladder(edit rng: random.Rng) -> Ladder<Int> {
+  var modes = List<Mode>()
+  for _ in 0..=rng.below(8) {
+    modes.push(Mode {
+      bits_per_second: megabits[rng.below(megabits.size)] * 1_000_000,
+      overhead: rng.below(3) * 2ms,
+    })
+  }
+
+  Ladder<Int>.new(modes, Options {
+    sample_percent: 25 * rng.below(5),
+    attempts_per_mode: 1 + rng.below(4),
+    memory: 1 + rng.below(12),
+  })
+}
+
+// Plans some messages on a random link, and returns how many of them were samples.
+fn compare_with_model(seed: Int) -> Int {
+  var rng = random.new(seed)
+  var rates = random_ladder(edit rng), sampled = List<Int>()
+  for _ in 0..100 {
+    allowance_ms = rng.below(if rng.chance(0.5) { 25 } else { 120 })
+    may_sample = rng.chance(0.7)
+    if rates.ranking(0, size).all(mode => ms(rates, mode) > allowance_ms) {
+      expect rates.plan(0, size, allowance_ms * 1ms, may_sample) fails :no_mode_fits
+      continue
+    }
+
+    chain = rates.plan(0, size, allowance_ms * 1ms, may_sample)
+    sample = if chain.is_sample { expected_sample(rates, sampled, allowance_ms) } else { none }
+    expect chain.is_sample == (may_sample and sample is not none)
+    expect chain.steps.map(step => (step.mode, Int(step.attempts)))
+      == expected_steps(rates, sample, allowance_ms)
+
+    if sample is some(mode) { sampled.push(mode) }
+
+    // A report needn't match the chain, which lets the rates fall in any order.
+    reported = rng.below(rates.modes.size)
+    rates.report(0, size, reported, if rng.chance(0.6) { :delivered } else { :lost })
+  }
+
+  sampled.size
+}
+
+test "chains agree with the model on any link" (seed: Int) { _ = compare_with_model(seed) }
+
+test "chains agree with the model on a fixed set of links, which give many samples" {
+  var samples = 0
+  for seed in 0..200 { samples += compare_with_model(seed) }
+  expect samples > 1000
+}
