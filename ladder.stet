@@ -8,7 +8,7 @@ must only panic explicitly
 part proofs/rungs
 
 import ./core/chains
-import ./core/history { History, is_counted, perfect }
+import ./core/history { History, is_counted, is_faded, is_mean, perfect }
 import ./core/modes { attempt_picoseconds, fits }
 import ./core/ranking { Rung, best_that_fits, is_ranked, rank }
 import ./core/sampling { Sampler }
@@ -225,6 +225,19 @@ pub fn Ladder.report(edit self, peer: Peer, size: Size, mode: Int, outcome: Outc
     @credit_of(any_peer, any_size) == (old self).credit_of(any_peer, any_size)
   }
 
+  // All of this link's evidence fades as the memory says, and the rate is the mean of what's left.
+  claim if succeeds {
+    every other in 0..@modes.size {
+      before = (old self).weight_of(peer, size, other)
+      is_faded(before, @options.memory, other == mode, @weight_of(peer, size, other))
+    }
+  }
+
+  claim if succeeds {
+    before = (old self).stats_of(peer, size, mode)
+    is_mean(before, outcome, @weight_of(peer, size, mode), @stats_of(peer, size, mode))
+  }
+
   // Other links' results don't fade, and this link's modes keep their turns to be sampled.
   claim @keeps_other_links(old self, peer, size)
   claim if (old self).link(peer, size) is some(before) {
@@ -316,6 +329,11 @@ spec fn Ladder.keeps_other_links(self, before: Ladder<Peer>, peer: Peer, size: S
     (other_peer == peer and @size_class(other_size) == @size_class(size))
       or identical(@link(other_peer, other_size), before.link(other_peer, other_size))
   }
+}
+
+// How much evidence there is behind a mode's rate.
+spec fn Ladder.weight_of(self, peer: Peer, size: Size, mode: Int) -> Int {
+  if @link(peer, size) is some(link) { link.history.weight(mode) } else { 0 }
 }
 
 // How many chains a link has been given.

@@ -39,6 +39,10 @@ pub fn History.stats(self, mode: Int) -> Stats {
   @entries[mode].stats
 }
 
+pub spec fn History.weight(self, mode: Int) -> Int {
+  if 0 <= mode < @mode_count() { @entries[mode].weight } else { 0 }
+}
+
 // Counts one attempt. Every mode's evidence fades, and not only this one's, so that a new result in
 // a mode that's seldom tried outweighs its stale ones.
 pub fn History.record(edit self, mode: Int, outcome: Outcome, memory: Memory) {
@@ -49,6 +53,12 @@ pub fn History.record(edit self, mode: Int, outcome: Outcome, memory: Memory) {
   claim every other in 0..@mode_count() {
     other == mode or @stats(other) == (old self).stats(other)
   }
+
+  claim every other in 0..@mode_count() {
+    is_faded((old self).weight(other), memory, other == mode, @weight(other))
+  }
+
+  claim is_mean((old self).stats(mode), outcome, @weight(mode), @stats(mode))
 
   for at, edit entry in @entries {
     entry.weight = entry.weight * (memory - 1) / memory
@@ -80,4 +90,19 @@ pub spec fn is_counted(before: Stats, outcome: Outcome, after: Stats) -> Bool {
     :lost => after.deliveries == before.deliveries
       and (after.success_ppm < before.success_ppm or after.success_ppm == 0)
   }
+}
+
+// Whether a mode's evidence lost one part in `memory`, rounded up, and then gained the new attempt
+// if that was its own.
+pub spec fn is_faded(before: Int, memory: Int, is_reported: Bool, after: Int) -> Bool {
+  loss = before + (if is_reported { fresh_weight } else { 0 }) - after
+  (loss - 1) * memory < before <= loss * memory
+}
+
+// Whether the new rate is within a part per million of the weighted mean of the old rate and the
+// outcome. The weight is their total.
+pub spec fn is_mean(before: Stats, outcome: Outcome, weight: Int, after: Stats) -> Bool {
+  newest = if outcome == :delivered { perfect } else { 0 }
+  total = before.success_ppm * (weight - fresh_weight) + newest * fresh_weight
+  (after.success_ppm - 1) * weight < total < (after.success_ppm + 1) * weight
 }
