@@ -15,6 +15,7 @@ pub type Sampler {
   // For each mode, the number of the message that last sampled it.
   last_sampled: Map<Int, Int> = Map(),
 }
+  claim @messages >= 0 and every _, number in @last_sampled { number <= @messages }
 
 pub type Credit = Int where 0 <= it < 100
 
@@ -36,6 +37,17 @@ pub fn Sampler.next(edit self, rungs: [Rung], allowance: Duration, may_sample: B
 
   claim if is_ranked(rungs) and result is some(rung) {
     every other in rungs { could_beat(rung, other) }
+  }
+
+  // The sample is the mode that has waited longest, and it alone goes to the back of the line.
+  claim if result is some(rung) {
+    (old self).has_waited_longest(rung, rungs, allowance) and every other: Int {
+      other == rung.mode or @last_turn(other) < @last_turn(rung.mode)
+    }
+  }
+
+  claim every mode: Int {
+    (result is some(rung) and rung.mode == mode) or @last_turn(mode) == (old self).last_turn(mode)
   }
 
   credit = @credit + @percent
@@ -72,6 +84,8 @@ fn Sampler.longest_waiting(self, rungs: [Rung], allowance: Duration) -> Rung? {
     every other in rungs { could_beat(rung, other) }
   }
 
+  claim if result is some(rung) { @has_waited_longest(rung, rungs, allowance) }
+
   best = try best_that_fits(rungs, allowance)
   prove every rung in rungs {
     every other in rungs {
@@ -93,6 +107,17 @@ fn could_replace(rung: Rung, best: Rung) -> Bool {
   rung.mode != best.mode
     and perfect * (best.attempt_picoseconds - 1)
       >= best.stats.success_ppm * rung.attempt_picoseconds
+}
+
+spec fn Sampler.last_turn(self, mode: Int) -> Int { @last_sampled.get(mode) else 0 }
+
+// Whether no mode that's worth sampling had its last turn before this one did.
+spec fn Sampler.has_waited_longest(self, rung: Rung, rungs: [Rung], allowance: Duration) -> Bool {
+  best_that_fits(rungs, allowance) is some(best) and every other in rungs {
+    if other.fits(allowance) and could_replace(other, best) {
+      @last_turn(rung.mode) <= @last_turn(other.mode)
+    }
+  }
 }
 
 // Whether some mode that fits could replace the best one that does.
