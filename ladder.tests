@@ -42,6 +42,15 @@ test "the default options are those in the README" {
   }
 }
 
+test "speeds, overheads and options are accepted over their whole ranges, and no further" {
+  expect [-1, 0, 100, 101].filter(n => Percent.of(n) is not none) == [0, 100]
+  expect [0, 1, 10_000, 10_001].filter(n => Memory.of(n) is not none) == [1, 10_000]
+  most = Int.max_value()
+  expect [0, 1, most].filter(n => Attempts.of(n) is not none) == [1, most]
+  expect [0, 1, most].filter(n => BitsPerSecond.of(n) is not none) == [1, most]
+  expect [-1us, 0s, 24h].filter(time => Overhead.of(time) is not none) == [0s, 24h]
+}
+
 test "each default size class ends at four times the size of the one before" {
   ladder = Ladder<Text>.new(three_modes)
   class = each(0..7)
