@@ -16,7 +16,9 @@
 ## Other rules
 - In a chain, each attempt's time is rounded up to a whole microsecond, and is never less than one.
 - Modes that aren't known to deliver rank last, untried ones before those whose rate is 0. Any other tie goes to the lower speed, and then to the earlier in the list.
-- The most reliable mode is the one with the highest success rate, or the slower of two with the same. If it's also the runner-up, no other mode takes the runner-up's step.
+- The most reliable mode is the one with the highest success rate, or the slower of two with the same, of those that fit after one attempt in the best. If it's also the runner-up, no other mode takes the runner-up's step.
+- Behind a sample, the best mode is the best of the others that fit the rest of the allowance.
+- The last resort only gets time that's left over, and a chain that already has that mode gets no other.
 - Modes that are worth sampling take turns, starting with the quickest.
 - A sample that's due waits one more message on average, so a share of 10% gives about 9%, and 100% about half. The same calls always give the same chains.
 - Unused share isn't saved up beyond one sample, and a refused message earns none.
