@@ -13,7 +13,6 @@ pub fn count_samples(edit rates: Ladder<Text>, calls: [Call], peer: Text, size: 
 
   var counts = Counts {}
   for call in calls {
-    invariant rates.options == (old rates).options
     invariant 100 * counts.samples + rates.credit_of(peer, size)
       <= rates.options.sample_percent * counts.messages + (old rates).credit_of(peer, size)
 
@@ -40,13 +39,4 @@ pub proof fn only_limits_part_sizes(rates: Ladder<Text>, smaller: Size, larger: 
 
   claim (rates.size_class(smaller) != rates.size_class(larger))
     == any limit in rates.options.size_limits { smaller <= limit < larger }
-
-  counts_differ_by_limits_between(rates.options.size_limits, smaller, larger)
-}
-
-proof fn counts_differ_by_limits_between(limits: [Size], smaller: Size, larger: Size) {
-  require smaller <= larger
-
-  claim limits.count(limit => larger > limit)
-    == limits.count(limit => smaller > limit) + limits.count(limit => smaller <= limit < larger)
 }

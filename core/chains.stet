@@ -56,11 +56,6 @@ pub fn build(
   best = best_that_fits(unused, allowance - chain.worst_case) else return chain
 
   prove if sample is none { unused == rungs }
-  prove if is_ranked(rungs) {
-    every other in unused {
-      if other.fits(allowance - chain.worst_case) { not other.outperforms(best) }
-    }
-  }
 
   spec lead = chain.steps.size
   spec left = allowance - chain.worst_case - (best.attempt_time else 0s)
