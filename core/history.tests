@@ -45,8 +45,6 @@ test "a rate is the mean of its results, each weighted by its age" (
     if report.outcome == :delivered { delivered += weight }
   }
 
-  // Each report can round the rate by a part per million, and the weight by as much.
-  rounding = 2.0 * F64(reports.size) / 1e6
   rate = history.stats(0).success_rate() else 0.0
-  expect (rate * attempted - delivered).abs() <= rounding * attempted
+  expect (rate * attempted - delivered).abs() <= 1e-6 * attempted
 }

@@ -1,6 +1,7 @@
 // Checks success rates over long runs of reports, in which rounding could add up.
 
-import ladder { Ladder, Mode, Options }
+import ladder { Ladder, Memory, Mode, Options }
+import random
 
 const size = 1000
 const slow = 0
@@ -36,4 +37,41 @@ test "a result in a mode that's seldom tried fades no faster than the memory say
 
   // The delivery now weighs 0.9999 to the power of 60,001, or 0.002478, and the loss weighs 1.
   expect rates.stats(0, size, fast).success_ppm == 2472
+}
+
+// One mode's results, each weighted by its age.
+data Sums { attempted: F64 = 0.0, delivered: F64 = 0.0 }
+
+// Reports spells of up to five times the memory, each in one mode and with its own odds.
+fn compare_with_weighted_mean(memory: Memory, seed: Int) {
+  var rates = Ladder<Int>.new(modes, Options { memory }), rng = random.new(seed)
+  var model = List.filled(modes.size, Sums {})
+  kept = 1.0 - 1.0 / F64(memory)
+  for mode in [fast, slow, fast, fast, slow] {
+    odds = [0.0, 0.003, 0.1, 0.5, 0.9, 0.997, 1.0][rng.below(7)]
+    for _ in 0..=rng.below(if rng.chance(0.3) { 3 } else { 5 * memory }) {
+      is_delivered = rng.chance(odds)
+      rates.report(0, size, mode, if is_delivered { :delivered } else { :lost })
+      for edit sums in model {
+        sums.attempted *= kept
+        sums.delivered *= kept
+      }
+
+      model[mode].attempted += 1.0
+      if is_delivered { model[mode].delivered += 1.0 }
+      exact_ppm = 1e6 * model[mode].delivered / model[mode].attempted
+      expect (F64(rates.stats(0, size, mode).success_ppm) - exact_ppm).abs() < 1.0
+    }
+  }
+}
+
+test "a rate stays within a part per million of its results' weighted mean" (
+  memory: Memory,
+  seed: Int,
+) {
+  compare_with_weighted_mean(memory, seed)
+}
+
+test "rates are that close at the shortest, the default and the longest memory" {
+  compare_with_weighted_mean(each(1, 50, 10_000), each(0..8))
 }
