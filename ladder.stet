@@ -234,8 +234,12 @@ pub fn Ladder.report(edit self, peer: Peer, size: Size, mode: Int, outcome: Outc
   }
 
   claim if succeeds {
-    before = (old self).stats_of(peer, size, mode)
-    is_mean(before, outcome, @weight_of(peer, size, mode), @stats_of(peer, size, mode))
+    before = (old self).rate_of(peer, size, mode)
+    is_mean(before, outcome, @weight_of(peer, size, mode), @rate_of(peer, size, mode))
+  }
+
+  claim every other: Int {
+    other == mode or @rate_of(peer, size, other) == (old self).rate_of(peer, size, other)
   }
 
   // Other links' results don't fade, and this link's modes keep their turns to be sampled.
@@ -270,6 +274,9 @@ pub fn Ladder.forget(edit self, peer: Peer) {
 pub fn Ladder.stats(self, peer: Peer, size: Size, mode: Int) -> Stats fails Problem {
   claim fails == not (0 <= mode < @modes.size)
   claim if succeeds { result == @stats_of(peer, size, mode) }
+  claim if succeeds {
+    (result.success_ppm * 1_000_000 - @rate_of(peer, size, mode)).abs() <= 500_000
+  }
 
   if not (0 <= mode < @modes.size) { fail :unknown_mode(mode) }
   link = @link(peer, size) else return Stats {}
@@ -329,6 +336,11 @@ spec fn Ladder.keeps_other_links(self, before: Ladder<Peer>, peer: Peer, size: S
     (other_peer == peer and @size_class(other_size) == @size_class(size))
       or identical(@link(other_peer, other_size), before.link(other_peer, other_size))
   }
+}
+
+// A mode's success rate as it's kept, in parts per trillion.
+spec fn Ladder.rate_of(self, peer: Peer, size: Size, mode: Int) -> Int {
+  if @link(peer, size) is some(link) { link.history.rate(mode) } else { 0 }
 }
 
 // How much evidence there is behind a mode's rate.

@@ -1,15 +1,19 @@
 // Fading success rates for each mode, on one link.
 
-// Rates are whole parts per million, so that modes can be compared exactly.
+// Rates are shown in whole parts per million, so that modes can be compared exactly.
 pub const perfect = 1_000_000
 pub type PartsPerMillion = Int where 0 <= it <= perfect
 
-// With a longer memory, one result would move a rate so little that rounding would distort it.
+// Each report rounds a rate and its weight, and about `memory` of those errors add up. So both are
+// kept far more finely than a rate is shown, and the memory is limited.
+const trillion = 1_000_000_000_000
+type PartsPerTrillion = Int where 0 <= it <= trillion
+
 const max_memory = 10_000
 pub type Memory = Int where 1 <= it <= max_memory
 
 // How much evidence there is behind a rate. An attempt starts with the fresh weight.
-const fresh_weight = 1_000_000
+const fresh_weight = trillion
 type Weight = Int where 0 <= it <= max_memory * fresh_weight
 
 pub type Outcome = delivered | lost
@@ -22,7 +26,12 @@ pub fn Stats.success_rate(self) -> F64? {
   if @attempts == 0 { none } else { F64(@success_ppm) / F64(perfect) }
 }
 
-type Entry { stats: Stats = Stats {}, weight: Weight = 0 }
+type Entry {
+  attempts: Int = 0,
+  deliveries: Int = 0,
+  rate: PartsPerTrillion = 0,
+  weight: Weight = 0,
+}
 
 // The entries are in the same order as the modes.
 pub type History { entries: List<Entry> }
@@ -36,7 +45,21 @@ pub fn History.mode_count(self) -> Size { @entries.size }
 pub fn History.stats(self, mode: Int) -> Stats {
   require 0 <= mode < @mode_count()
 
-  @entries[mode].stats
+  entry = @entries[mode]
+  Stats {
+    attempts: entry.attempts,
+    deliveries: entry.deliveries,
+    success_ppm: nearest_ppm(entry.rate),
+  }
+}
+
+fn nearest_ppm(rate: PartsPerTrillion) -> PartsPerMillion {
+  one_ppm = trillion / perfect
+  (rate + one_ppm / 2) / one_ppm
+}
+
+pub spec fn History.rate(self, mode: Int) -> Int {
+  if 0 <= mode < @mode_count() { @entries[mode].rate } else { 0 }
 }
 
 pub spec fn History.weight(self, mode: Int) -> Int {
@@ -51,17 +74,18 @@ pub fn History.record(edit self, mode: Int, outcome: Outcome, memory: Memory) {
   claim @mode_count() == (old self).mode_count()
   claim is_counted((old self).stats(mode), outcome, @stats(mode))
   claim every other in 0..@mode_count() {
-    other == mode or @stats(other) == (old self).stats(other)
+    other == mode
+      or (@stats(other) == (old self).stats(other) and @rate(other) == (old self).rate(other))
   }
 
   claim every other in 0..@mode_count() {
     is_faded((old self).weight(other), memory, other == mode, @weight(other))
   }
 
-  claim is_mean((old self).stats(mode), outcome, @weight(mode), @stats(mode))
+  claim is_mean((old self).rate(mode), outcome, @weight(mode), @rate(mode))
 
   for at, edit entry in @entries {
-    entry.weight = entry.weight * (memory - 1) / memory
+    entry.weight -= entry.weight.ceil_div(memory)
     if at == mode { entry.add(outcome) }
   }
 }
@@ -72,23 +96,31 @@ fn Entry.add(edit self, outcome: Outcome) {
   require @weight <= (max_memory - 1) * fresh_weight
 
   @weight += fresh_weight
-  @stats.attempts += 1
+  @attempts += 1
   match outcome {
     :delivered => {
-      @stats.deliveries += 1
-      @stats.success_ppm += ((perfect - @stats.success_ppm) * fresh_weight).ceil_div(@weight)
+      @deliveries += 1
+      @rate += fresh_share(trillion - @rate, @weight)
     }
-    :lost => @stats.success_ppm -= (@stats.success_ppm * fresh_weight).ceil_div(@weight)
+    :lost => @rate -= fresh_share(@rate, @weight)
   }
 }
 
-// Whether exactly one more attempt was counted, and the rate moved toward its outcome.
+// Returns how much of the gap between a rate and an outcome the newest attempt closes.
+fn fresh_share(gap: PartsPerTrillion, weight: Weight) -> Int {
+  require weight >= fresh_weight
+
+  claim 0 <= result <= gap
+
+  gap.mul_div(fresh_weight, weight, :ceiling) else never
+}
+
+// Whether exactly one more attempt was counted, and the rate didn't move away from its outcome.
 pub spec fn is_counted(before: Stats, outcome: Outcome, after: Stats) -> Bool {
   after.attempts == before.attempts + 1 and match outcome {
-    :delivered => after.deliveries == before.deliveries + 1
-      and (after.success_ppm > before.success_ppm or after.success_ppm == perfect)
-    :lost => after.deliveries == before.deliveries
-      and (after.success_ppm < before.success_ppm or after.success_ppm == 0)
+    :delivered =>
+      after.deliveries == before.deliveries + 1 and after.success_ppm >= before.success_ppm
+    :lost => after.deliveries == before.deliveries and after.success_ppm <= before.success_ppm
   }
 }
 
@@ -99,10 +131,10 @@ pub spec fn is_faded(before: Int, memory: Int, is_reported: Bool, after: Int) ->
   (loss - 1) * memory < before <= loss * memory
 }
 
-// Whether the new rate is within a part per million of the weighted mean of the old rate and the
+// Whether the new rate is within a part per trillion of the weighted mean of the old rate and the
 // outcome. The weight is their total.
-pub spec fn is_mean(before: Stats, outcome: Outcome, weight: Int, after: Stats) -> Bool {
-  newest = if outcome == :delivered { perfect } else { 0 }
-  total = before.success_ppm * (weight - fresh_weight) + newest * fresh_weight
-  (after.success_ppm - 1) * weight < total < (after.success_ppm + 1) * weight
+pub spec fn is_mean(before: Int, outcome: Outcome, weight: Int, after: Int) -> Bool {
+  newest = if outcome == :delivered { 1_000_000_000_000 } else { 0 }
+  total = before * (weight - fresh_weight) + newest * fresh_weight
+  (after - 1) * weight < total < (after + 1) * weight
 }
