@@ -210,6 +210,7 @@ pub fn Ladder.plan(
 // Counts one attempt that was really made, to send `size` bytes to the peer in this mode.
 pub fn Ladder.report(edit self, peer: Peer, size: Size, mode: Int, outcome: Outcome) fails Problem {
   claim fails == not (0 <= mode < @modes.size)
+  claim if fails { fails :unknown_mode(named) and named == mode }
   claim if fails { identical(self, old self) }
   claim if succeeds {
     is_counted((old self).stats_of(peer, size, mode), outcome, @stats_of(peer, size, mode))
@@ -273,6 +274,7 @@ pub fn Ladder.forget(edit self, peer: Peer) {
 // Returns what's known of a mode, for this peer and messages of about this size.
 pub fn Ladder.stats(self, peer: Peer, size: Size, mode: Int) -> Stats fails Problem {
   claim fails == not (0 <= mode < @modes.size)
+  claim if fails { fails :unknown_mode(named) and named == mode }
   claim if succeeds { result == @stats_of(peer, size, mode) }
   claim if succeeds {
     (result.success_ppm * 1_000_000 - @rate_of(peer, size, mode)).abs() <= 500_000
