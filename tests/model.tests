@@ -96,7 +96,7 @@ fn random_ladder(edit rng: random.Rng) -> Ladder<Int> {
 
   Ladder<Int>.new(modes, Options {
     sample_percent: 25 * rng.below(5),
-    attempts_per_mode: 1 + rng.below(4),
+    attempts_per_mode: [1, 2, 3, 4, 7, Int.max_value()][rng.below(6)],
     memory: 1 + rng.below(12),
   })
 }
