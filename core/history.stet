@@ -16,6 +16,10 @@ pub type Memory = Int where 1 <= it <= max_memory
 const fresh_weight = trillion
 type Weight = Int where 0 <= it <= max_memory * fresh_weight
 
+// How many attempts in a row have to be lost for a link to be in trouble, or a mode to be failing.
+const trouble_losses = 4
+const failing_losses = 3
+
 pub type Outcome = delivered | lost
 
 // What's known of one mode. The two counts never fade. The rate is 0 until the first attempt.
@@ -31,10 +35,11 @@ type Entry {
   deliveries: Int = 0,
   rate: PartsPerTrillion = 0,
   weight: Weight = 0,
+  losses_in_a_row: Int = 0,
 }
 
 // The entries are in the same order as the modes.
-pub type History { entries: List<Entry> }
+pub type History { entries: List<Entry>, pub readonly losses_in_a_row: Int = 0 }
 
 pub fn History.new(mode_count: Size) -> History {
   History { entries: List.filled(mode_count, Entry {}) }
@@ -51,6 +56,14 @@ pub fn History.stats(self, mode: Int) -> Stats {
     deliveries: entry.deliveries,
     success_ppm: nearest_ppm(entry.rate),
   }
+}
+
+pub fn History.is_in_trouble(self) -> Bool { @losses_in_a_row >= trouble_losses }
+
+pub fn History.is_failing(self, mode: Int) -> Bool {
+  require 0 <= mode < @mode_count()
+
+  @entries[mode].losses_in_a_row >= failing_losses
 }
 
 fn nearest_ppm(rate: PartsPerTrillion) -> PartsPerMillion {
@@ -84,6 +97,7 @@ pub fn History.record(edit self, mode: Int, outcome: Outcome, memory: Memory) {
 
   claim is_mean((old self).rate(mode), outcome, @weight(mode), @rate(mode))
 
+  if outcome == :lost { @losses_in_a_row += 1 } else { @losses_in_a_row = 0 }
   for at, edit entry in @entries {
     entry.weight -= entry.weight.ceil_div(memory)
     if at == mode { entry.add(outcome) }
@@ -100,9 +114,13 @@ fn Entry.add(edit self, outcome: Outcome) {
   match outcome {
     :delivered => {
       @deliveries += 1
+      @losses_in_a_row = 0
       @rate += fresh_share(trillion - @rate, @weight)
     }
-    :lost => @rate -= fresh_share(@rate, @weight)
+    :lost => {
+      @losses_in_a_row += 1
+      @rate -= fresh_share(@rate, @weight)
+    }
   }
 }
 

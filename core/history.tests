@@ -48,3 +48,29 @@ test "a rate is the mean of its results, each weighted by its age" (
   rate = history.stats(0).success_rate() else 0.0
   expect (rate * attempted - delivered).abs() <= 1e-6 * attempted
 }
+
+test "trouble takes four losses in any modes, and ends with any delivery" {
+  var history = History.new(3)
+  for mode in [0, 1, 0, 1] {
+    expect not history.is_in_trouble()
+    history.repeat(1, mode, :lost)
+  }
+
+  expect history.is_in_trouble()
+  history.repeat(1, each(0..3), :delivered)
+  expect not history.is_in_trouble()
+}
+
+test "a mode is failing after three losses of its own, until it delivers" {
+  var history = History.new(2)
+  for _ in 0..3 {
+    expect not history.is_failing(0)
+    history.repeat(1, 0, :lost)
+    history.repeat(1000, 1, :delivered)
+  }
+
+  expect history.is_failing(0) and not history.is_failing(1)
+  history.repeat(1, 0, :delivered)
+  history.repeat(each(0..3), 0, :lost)
+  expect not history.is_failing(0)
+}
