@@ -150,6 +150,11 @@ pub fn Ladder.plan(
     }
   }
 
+  claim if succeeds and result.is_sample {
+    (old self).has_waited(peer, size, result.steps[0].mode)
+      or not (old self).is_gamble(peer, size, allowance, result.steps[0].mode)
+  }
+
   claim if succeeds { (old self).has_safest(peer, size, allowance, result) }
   claim if succeeds { (old self).has_last_resort(size, allowance, result) }
   claim if succeeds and result.is_sample {
@@ -198,7 +203,8 @@ pub fn Ladder.plan(
   class = @size_class(size)
   edit links = @peers.get_or_insert_by(peer, () => Map())
   edit link = links.get_or_insert_by(class, () => Link.new(@modes.size, @options))
-  sample = link.sampler.next(rungs, allowance, may_sample)
+  is_in_trouble = link.history.is_in_trouble()
+  sample = link.sampler.next(rungs, allowance, may_sample, is_in_trouble)
   proof first_rung_is_best(old self, peer, size, rungs, allowance)
   proof hopeful_has_a_rung(old self, peer, size, rungs, allowance)
   proof if sample is some(rung) { sample_could_win(old self, peer, size, rungs, rung) }
@@ -350,6 +356,32 @@ spec fn Ladder.weight_of(self, peer: Peer, size: Size, mode: Int) -> Int {
   if @link(peer, size) is some(link) { link.history.weight(mode) } else { 0 }
 }
 
+// How many of a link's attempts have been lost since its last delivery.
+spec fn Ladder.losses_of(self, peer: Peer, size: Size) -> Int {
+  if @link(peer, size) is some(link) { link.history.losses_in_a_row } else { 0 }
+}
+
+// The same, counting only one mode's attempts.
+spec fn Ladder.mode_losses_of(self, peer: Peer, size: Size, mode: Int) -> Int {
+  if @link(peer, size) is some(link) { link.history.mode_losses_in_a_row(mode) } else { 0 }
+}
+
+spec fn Ladder.is_in_trouble(self, peer: Peer, size: Size) -> Bool { @losses_of(peer, size) >= 4 }
+
+spec fn Ladder.is_failing(self, peer: Peer, size: Size, mode: Int) -> Bool {
+  @mode_losses_of(peer, size, mode) >= 3
+}
+
+// The sampler that a link has, or would be given.
+spec fn Ladder.sampler_of(self, peer: Peer, size: Size) -> Sampler {
+  if @link(peer, size) is some(link) { link.sampler } else { Sampler.new(@options.sample_percent) }
+}
+
+// The number of the message that last sampled a mode, counting from 1, or 0 if none has.
+spec fn Ladder.last_sample_of(self, peer: Peer, size: Size, mode: Int) -> Int {
+  if @link(peer, size) is some(link) { link.sampler.last_turn(mode) } else { 0 }
+}
+
 // How many chains a link has been given.
 spec fn Ladder.messages_of(self, peer: Peer, size: Size) -> Int {
   if @link(peer, size) is some(link) { link.sampler.messages } else { 0 }
@@ -361,8 +393,28 @@ spec fn Ladder.is_sample_due(self, peer: Peer, size: Size) -> Bool {
     and not sampling.is_put_off(@messages_of(peer, size))
 }
 
-// Whether another mode fits, and if it never failed would still match the best one after a
-// picosecond was taken off the best one's time.
+// Whether sampling this mode would risk the message on a failing mode, on a link that's not in
+// trouble.
+spec fn Ladder.is_gamble(self, peer: Peer, size: Size, allowance: Duration, mode: Int) -> Bool {
+  opaque
+
+  0 <= mode < @modes.size
+    and not @is_in_trouble(peer, size)
+    and @is_failing(peer, size, mode)
+    and @modes[mode].attempt_time(size) is some(time)
+    and any best in 0..@modes.size {
+      @is_best(peer, size, allowance, best) and not fits(@modes[best], size, allowance - time)
+    }
+}
+
+// Whether a mode has never been sampled, or was at least 200 messages before the link's next.
+spec fn Ladder.has_waited(self, peer: Peer, size: Size, mode: Int) -> Bool {
+  last = @last_sample_of(peer, size, mode)
+  last == 0 or @messages_of(peer, size) + 1 >= last + 200
+}
+
+// Whether another mode fits and needn't wait, and if it never failed would still match the best one
+// after a picosecond was taken off the best one's time.
 spec fn Ladder.has_hopeful(self, peer: Peer, size: Size, allowance: Duration) -> Bool {
   opaque
 
@@ -370,6 +422,7 @@ spec fn Ladder.has_hopeful(self, peer: Peer, size: Size, allowance: Duration) ->
     @is_best(peer, size, allowance, best) and any other in 0..@modes.size {
       other != best
         and fits(@modes[other], size, allowance)
+        and (@has_waited(peer, size, other) or not @is_gamble(peer, size, allowance, other))
         and perfect * (attempt_picoseconds(@modes[best], size) - 1)
           >= @stats_of(peer, size, best).success_ppm * attempt_picoseconds(@modes[other], size)
     }

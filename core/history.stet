@@ -79,6 +79,10 @@ pub spec fn History.weight(self, mode: Int) -> Int {
   if 0 <= mode < @mode_count() { @entries[mode].weight } else { 0 }
 }
 
+pub spec fn History.mode_losses_in_a_row(self, mode: Int) -> Int {
+  if 0 <= mode < @mode_count() { @entries[mode].losses_in_a_row } else { 0 }
+}
+
 // Counts one attempt. Every mode's evidence fades, and not only this one's, so that a new result in
 // a mode that's seldom tried outweighs its stale ones.
 pub fn History.record(edit self, mode: Int, outcome: Outcome, memory: Memory) {

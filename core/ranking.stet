@@ -10,6 +10,7 @@ pub data Rung {
   attempt_picoseconds: Picoseconds,
   attempt_time: AttemptTime?,
   stats: Stats,
+  is_failing: Bool,
 }
 
 // Returns a rung for each mode, best first.
@@ -56,6 +57,7 @@ pub fn rung_for(modes: [Mode], history: History, size: Size, mode: Int) -> Rung 
     attempt_picoseconds: attempt_picoseconds(modes[mode], size),
     attempt_time: modes[mode].attempt_time(size),
     stats: history.stats(mode),
+    is_failing: history.is_failing(mode),
   }
 }
 

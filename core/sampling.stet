@@ -6,6 +6,9 @@ import ./ranking { Rung, best_that_fits, is_ranked }
 
 pub type Percent = Int where 0 <= it <= 100
 
+// How many messages after its last sample a failing mode may have a risky one.
+const risky_sample_wait = 200
+
 // Each message earns `percent` of credit, and a sample costs 100. Less than one sample's worth can
 // be saved, so a long run with nothing to sample isn't followed by a burst.
 pub type Sampler {
@@ -15,19 +18,25 @@ pub type Sampler {
   // For each mode, the number of the message that last sampled it.
   last_sampled: Map<Int, Int> = Map(),
 }
-  claim @messages >= 0 and every _, number in @last_sampled { number <= @messages }
+  claim @messages >= 0 and every _, number in @last_sampled { 1 <= number <= @messages }
 
 pub type Credit = Int where 0 <= it < 100
 
 pub fn Sampler.new(percent: Percent) -> Sampler { Sampler { percent } }
 
 // Counts a message, and returns the mode that it should sample, if any. The rungs come best first.
-pub fn Sampler.next(edit self, rungs: [Rung], allowance: Duration, may_sample: Bool) -> Rung? {
+pub fn Sampler.next(
+  edit self,
+  rungs: [Rung],
+  allowance: Duration,
+  may_sample: Bool,
+  is_in_trouble: Bool,
+) -> Rung? {
   claim @percent == old @percent
   claim @messages == old @messages + 1
   claim @credit == min(old @credit + @percent - if result is none { 0 } else { 100 }, 99)
   claim if may_sample and old @credit + @percent >= 100 and not is_put_off(old @messages) {
-    (result is not none) == has_hopeful(rungs, allowance)
+    (result is not none) == (old self).has_hopeful(rungs, allowance, is_in_trouble)
   }
 
   claim if result is some(rung) { may_sample and rungs.has(rung) and rung.fits(allowance) }
@@ -39,9 +48,13 @@ pub fn Sampler.next(edit self, rungs: [Rung], allowance: Duration, may_sample: B
     every other in rungs { could_beat(rung, other) }
   }
 
+  claim if result is some(rung) and best_that_fits(rungs, allowance) is some(best) {
+    is_in_trouble or not (old self).must_wait(rung, best, allowance)
+  }
+
   // The sample is the mode that has waited longest, and it alone goes to the back of the line.
   claim if result is some(rung) {
-    (old self).has_waited_longest(rung, rungs, allowance) and every other: Int {
+    (old self).has_waited_longest(rung, rungs, allowance, is_in_trouble) and every other: Int {
       other == rung.mode or @last_turn(other) < @last_turn(rung.mode)
     }
   }
@@ -52,7 +65,7 @@ pub fn Sampler.next(edit self, rungs: [Rung], allowance: Duration, may_sample: B
 
   credit = @credit + @percent
   is_due = may_sample and credit >= 100 and not is_put_off(@messages)
-  sample = if is_due { @longest_waiting(rungs, allowance) } else { none }
+  sample = if is_due { @longest_waiting(rungs, allowance, is_in_trouble) } else { none }
 
   @messages += 1
   if sample is some(rung) {
@@ -73,8 +86,8 @@ pub fn is_put_off(message_number: Int) -> Bool {
 }
 
 // The modes that are worth sampling take turns, starting from the quickest.
-fn Sampler.longest_waiting(self, rungs: [Rung], allowance: Duration) -> Rung? {
-  claim (result is not none) == has_hopeful(rungs, allowance)
+fn Sampler.longest_waiting(self, rungs: [Rung], allowance: Duration, is_in_trouble: Bool) -> Rung? {
+  claim (result is not none) == @has_hopeful(rungs, allowance, is_in_trouble)
   claim if result is some(rung) { rungs.has(rung) and rung.fits(allowance) }
   claim if result is some(rung) {
     best_that_fits(rungs, allowance) is some(best) and rung.mode != best.mode
@@ -84,7 +97,10 @@ fn Sampler.longest_waiting(self, rungs: [Rung], allowance: Duration) -> Rung? {
     every other in rungs { could_beat(rung, other) }
   }
 
-  claim if result is some(rung) { @has_waited_longest(rung, rungs, allowance) }
+  claim if result is some(rung) { @has_waited_longest(rung, rungs, allowance, is_in_trouble) }
+  claim if result is some(rung) and best_that_fits(rungs, allowance) is some(best) {
+    is_in_trouble or not @must_wait(rung, best, allowance)
+  }
 
   best = try best_that_fits(rungs, allowance)
   prove every rung in rungs {
@@ -97,8 +113,33 @@ fn Sampler.longest_waiting(self, rungs: [Rung], allowance: Duration) -> Rung? {
     beating_the_best_is_enough(rung, best, other)
   }
 
-  hopefuls = rungs.filter(rung => rung.fits(allowance) and could_replace(rung, best))
+  hopefuls = rungs.filter(rung => @is_hopeful(rung, best, allowance, is_in_trouble))
   hopefuls.min_by(rung => (@last_sampled.get(rung.mode) else 0, rung.attempt_picoseconds))
+}
+
+// Whether the next message may sample this mode.
+fn Sampler.is_hopeful(
+  self,
+  rung: Rung,
+  best: Rung,
+  allowance: Duration,
+  is_in_trouble: Bool,
+) -> Bool {
+  rung.fits(allowance)
+    and could_replace(rung, best)
+    and (is_in_trouble or not @must_wait(rung, best, allowance))
+}
+
+fn Sampler.must_wait(self, rung: Rung, best: Rung, allowance: Duration) -> Bool {
+  rung.is_failing
+    and is_risky(rung, best, allowance)
+    and @last_sampled.get(rung.mode) is some(number)
+    and @messages - number + 1 < risky_sample_wait
+}
+
+// Whether a sample would leave no time for an attempt in the best mode.
+fn is_risky(sample: Rung, best: Rung, allowance: Duration) -> Bool {
+  not (sample.attempt_time is some(time) and best.fits(allowance - time))
 }
 
 // Whether perfect delivery would beat the best mode. Its time was rounded up, so a picosecond is
@@ -109,21 +150,33 @@ fn could_replace(rung: Rung, best: Rung) -> Bool {
       >= best.stats.success_ppm * rung.attempt_picoseconds
 }
 
-spec fn Sampler.last_turn(self, mode: Int) -> Int { @last_sampled.get(mode) else 0 }
+// Messages are numbered from 1, so this is 0 if the mode has never been sampled.
+pub spec fn Sampler.last_turn(self, mode: Int) -> Int { @last_sampled.get(mode) else 0 }
 
 // Whether no mode that's worth sampling had its last turn before this one did.
-spec fn Sampler.has_waited_longest(self, rung: Rung, rungs: [Rung], allowance: Duration) -> Bool {
+spec fn Sampler.has_waited_longest(
+  self,
+  rung: Rung,
+  rungs: [Rung],
+  allowance: Duration,
+  is_in_trouble: Bool,
+) -> Bool {
   best_that_fits(rungs, allowance) is some(best) and every other in rungs {
-    if other.fits(allowance) and could_replace(other, best) {
+    if @is_hopeful(other, best, allowance, is_in_trouble) {
       @last_turn(rung.mode) <= @last_turn(other.mode)
     }
   }
 }
 
-// Whether some mode that fits could replace the best one that does.
-pub spec fn has_hopeful(rungs: [Rung], allowance: Duration) -> Bool {
+// Whether some mode that fits could replace the best one that does, and needn't wait.
+pub spec fn Sampler.has_hopeful(
+  self,
+  rungs: [Rung],
+  allowance: Duration,
+  is_in_trouble: Bool,
+) -> Bool {
   best_that_fits(rungs, allowance) is some(best)
-    and any rung in rungs { rung.fits(allowance) and could_replace(rung, best) }
+    and any rung in rungs { @is_hopeful(rung, best, allowance, is_in_trouble) }
 }
 
 pub spec fn could_beat(rung: Rung, other: Rung) -> Bool {

@@ -17,3 +17,20 @@ test "the coin puts off about half of the samples, however old the link is" {
   expect 450 <= tosses.count(toss => toss) <= 550
   expect tosses.chunks(20).all(run => run.has(false))
 }
+
+test "a failing mode that was sampled at message 12 may have a risky sample at message 212" {
+  // Nine bytes take 9 ms and 3 ms.
+  modes = [Mode { bits_per_second: 8000 }, Mode { bits_per_second: 24_000 }]
+  best = rung_for(modes, History.new(2), 9, 0)
+  failing = Rung { ..rung_for(modes, History.new(2), 9, 1), is_failing: true }
+  var sampler = Sampler.new(10)
+  expect not sampler.must_wait(failing, best, 10ms)
+
+  sampler.messages = 210
+  sampler.last_sampled[1] = 12
+  expect sampler.must_wait(failing, best, 12ms - 1us)
+  expect not sampler.must_wait(failing, best, 12ms)
+
+  sampler.messages = 211
+  expect not sampler.must_wait(failing, best, 10ms)
+}

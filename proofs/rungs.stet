@@ -15,13 +15,14 @@ spec fn Ladder.is_ranking(self, peer: Peer, size: Size, rungs: [Rung]) -> Bool {
     }
 }
 
-// Whether a rung holds its mode's own speed, times and rate.
+// Whether a rung holds its mode's own speed, times and results.
 spec fn Ladder.has_rung(self, peer: Peer, size: Size, rung: Rung) -> Bool {
   mode = @modes[rung.mode]
   rung.bits_per_second == mode.bits_per_second
     and rung.attempt_picoseconds == attempt_picoseconds(mode, size)
     and rung.attempt_time == mode.attempt_time(size)
     and rung.stats == @stats_of(peer, size, rung.mode)
+    and rung.is_failing == @is_failing(peer, size, rung.mode)
     and every time: Duration { rung.fits(time) == fits(mode, size, time) }
 }
 
@@ -87,7 +88,9 @@ proof fn hopeful_has_a_rung<Peer: Key + Copy + Owned>(
 ) {
   require ladder.is_ranking(peer, size, rungs)
 
-  claim if ladder.has_hopeful(peer, size, allowance) { sampling.has_hopeful(rungs, allowance) }
+  claim if ladder.has_hopeful(peer, size, allowance) {
+    ladder.sampler_of(peer, size).has_hopeful(rungs, allowance, ladder.is_in_trouble(peer, size))
+  }
 
   first_rung_is_best(ladder, peer, size, rungs, allowance)
 }

@@ -2,7 +2,7 @@
 // takes the ranking and the rates from the ladder, and whether a message is a sample from its
 // chain.
 
-import ladder { Ladder, Mode, Options }
+import ladder { Ladder, Mode, Options, Outcome }
 import random
 
 // This takes a whole number of milliseconds at each speed. There are so few speeds and overheads
@@ -17,6 +17,21 @@ fn ms(rates: Ladder<Int>, mode: Int) -> Int {
 fn speed(rates: Ladder<Int>, mode: Int) -> Int { rates.modes[mode].bits_per_second }
 
 fn rate(rates: Ladder<Int>, mode: Int) -> Int { rates.stats(0, size, mode).success_ppm }
+
+// All that has happened on the link. Each message has the mode that it sampled, if any.
+data Past { attempts: List<(Int, Outcome)> = [], messages: List<Int?> = [] }
+
+fn ends_in_losses(attempts: [(Int, Outcome)], count: Size) -> Bool {
+  attempts.last_items(count).count(attempt => attempt.1 == :lost) == count
+}
+
+fn Past.is_in_trouble(self) -> Bool { ends_in_losses(@attempts, 4) }
+
+fn Past.bars_risky_sample(self, mode: Int) -> Bool {
+  not @is_in_trouble()
+    and ends_in_losses(@attempts.filter(attempt => attempt.0 == mode), 3)
+    and @messages.last_items(199).has(mode)
+}
 
 // Each step is a mode and its attempts.
 data Draft { steps: List<(Int, Int)> = [], ms_left: Int }
@@ -73,16 +88,19 @@ fn expected_steps(rates: Ladder<Int>, sample: Int?, allowance_ms: Int) -> List<(
   draft.steps
 }
 
-// Of the modes that could beat the best, returns the quickest that hasn't been sampled, or else the
-// one that was sampled longest ago.
-fn expected_sample(rates: Ladder<Int>, sampled: [Int], allowance_ms: Int) -> Int? {
+// Of the modes that could beat the best and needn't wait, returns the quickest that hasn't been
+// sampled, or else the one that was sampled longest ago.
+fn expected_sample(rates: Ladder<Int>, past: Past, allowance_ms: Int) -> Int? {
   usable = rates.ranking(0, size).filter(mode => ms(rates, mode) <= allowance_ms)
   best = usable[0]
-  hopefuls =
-    usable[1..].filter(mode => 1_000_000 * ms(rates, best) > rate(rates, best) * ms(rates, mode))
+  hopefuls = usable[1..].filter(mode => {
+    is_risky = ms(rates, mode) + ms(rates, best) > allowance_ms
+    1_000_000 * ms(rates, best) > rate(rates, best) * ms(rates, mode)
+      and not (is_risky and past.bars_risky_sample(mode))
+  })
 
-  hopefuls.filter(mode => not sampled.has(mode)).min_by(mode => ms(rates, mode))
-    else hopefuls.min_by(mode => sampled.find_last_where(other => other == mode) else 0)
+  hopefuls.filter(mode => not past.messages.has(mode)).min_by(mode => ms(rates, mode))
+    else hopefuls.min_by(mode => past.messages.find_last_where(other => other == mode) else 0)
 }
 
 fn random_ladder(edit rng: random.Rng) -> Ladder<Int> {
@@ -102,10 +120,10 @@ fn random_ladder(edit rng: random.Rng) -> Ladder<Int> {
 }
 
 // Plans some messages on a random link, and returns how many of them were samples.
-fn compare_with_model(seed: Int) -> Int {
+fn compare_with_model(seed: Int, messages: Int = 100) -> Int {
   var rng = random.new(seed)
-  var rates = random_ladder(edit rng), sampled = List<Int>()
-  for _ in 0..100 {
+  var rates = random_ladder(edit rng), past = Past {}
+  for _ in 0..messages {
     allowance_ms = rng.below(if rng.chance(0.5) { 25 } else { 120 })
     may_sample = rng.chance(0.7)
     if rates.ranking(0, size).all(mode => ms(rates, mode) > allowance_ms) {
@@ -114,19 +132,21 @@ fn compare_with_model(seed: Int) -> Int {
     }
 
     chain = rates.plan(0, size, allowance_ms * 1ms, may_sample)
-    sample = if chain.is_sample { expected_sample(rates, sampled, allowance_ms) } else { none }
+    sample = if chain.is_sample { expected_sample(rates, past, allowance_ms) } else { none }
     expect chain.is_sample == (may_sample and sample is not none)
     expect chain.steps.map(step => (step.mode, Int(step.attempts)))
       == expected_steps(rates, sample, allowance_ms)
 
-    if sample is some(mode) { sampled.push(mode) }
+    past.messages.push(sample)
 
     // A report needn't match the chain, which lets the rates fall in any order.
     reported = rng.below(rates.modes.size)
-    rates.report(0, size, reported, if rng.chance(0.6) { :delivered } else { :lost })
+    outcome: Outcome = if rng.chance(0.6) { :delivered } else { :lost }
+    rates.report(0, size, reported, outcome)
+    past.attempts.push((reported, outcome))
   }
 
-  sampled.size
+  past.messages.count(sample => sample is not none)
 }
 
 test "chains agree with the model on any link" (seed: Int) { _ = compare_with_model(seed) }
@@ -135,4 +155,8 @@ test "chains agree with the model on a fixed set of links, which give many sampl
   var samples = 0
   for seed in 0..200 { samples += compare_with_model(seed) }
   expect samples > 1000
+}
+
+test "chains agree with the model on links that outlast a failing mode's wait" {
+  _ = compare_with_model(each(0..20), messages: 1000)
 }

@@ -1,0 +1,76 @@
+// Sends messages over links on which each mode either always delivers, or never does.
+
+import ladder { Ladder, Mode }
+
+// An attempt takes 9 ms, 3 ms and 2 ms.
+const size = 9
+const modes: List<Mode> = [8000, 24_000, 36_000].map(speed => Mode { bits_per_second: speed })
+
+const slow = 0
+const medium = 1
+const fast = 2
+
+data Sent { is_sample: Bool, first_mode: Int, is_lost: Bool }
+
+fn send(edit rates: Ladder<Int>, peer: Int, allowance: Duration, working: [Int]) -> Sent {
+  chain = rates.plan(peer, size, allowance)
+  sent = Sent { is_sample: chain.is_sample, first_mode: chain.steps[0].mode, is_lost: false }
+  for step in chain.steps {
+    for _ in 0..step.attempts {
+      rates.report(peer, size, step.mode, if working.has(step.mode) { :delivered } else { :lost })
+      if working.has(step.mode) { return sent }
+    }
+  }
+
+  Sent { ..sent, is_lost: true }
+}
+
+// Sends this many messages to one peer.
+fn run(edit rates: Ladder<Int>, messages: Int, allowance: Duration, working: [Int]) -> List<Sent> {
+  var log = List<Sent>()
+  for _ in 0..messages { log.push(send(edit rates, 0, allowance, working)) }
+  log
+}
+
+fn Sent.is_ordinary_in(self, mode: Int) -> Bool { not @is_sample and @first_mode == mode }
+
+fn Sent.is_sample_of(self, mode: Int) -> Bool { @is_sample and @first_mode == mode }
+
+test "risky samples of dead modes lose about 1% of messages, and still find a recovery" {
+  var rates = Ladder<Int>.new(modes)
+  expect 80 <= run(edit rates, 10_000, 10ms, [slow]).count(sent => sent.is_lost) <= 106
+  expect run(edit rates, 250, 10ms, [slow, medium, fast]).any(sent => sent.is_ordinary_in(fast))
+}
+
+test "a clear link speeds up by risky samples" {
+  var rates = Ladder<Int>.new(modes)
+  expect run(edit rates, 50, 10ms, [slow, medium, fast]).any(sent => sent.is_ordinary_in(fast))
+}
+
+test "a mode that isn't risky takes the turns of one that's waiting" {
+  var rates = Ladder<Int>.new(modes)
+  log = run(edit rates, 10_000, 11ms, [slow])
+  expect log.count(sent => sent.is_sample) >= 850
+  expect log.count(sent => sent.is_sample_of(medium)) <= 53
+  expect log.all(sent => sent.is_lost == sent.is_sample_of(medium))
+}
+
+test "samples that aren't risky don't wait" {
+  var rates = Ladder<Int>.new(modes)
+  log = run(edit rates, 10_000, 12ms, [slow])
+  for mode in [medium, fast] { expect log.count(sent => sent.is_sample_of(mode)) >= 400 }
+  expect not log.any(sent => sent.is_lost)
+}
+
+test "nothing waits on a link in trouble" {
+  var rates = Ladder<Int>.new(modes)
+  expect 80 <= run(edit rates, 1000, 10ms, []).count(sent => sent.is_sample) <= 100
+}
+
+test "a wait runs from a safe sample too, and refused messages don't shorten it" {
+  var rates = Ladder<Int>.new(modes)
+  _ = run(edit rates, 100, 12ms, [slow])
+  for _ in 0..500 { expect rates.plan(0, size, 1ms) fails :no_mode_fits }
+  expect not run(edit rates, 160, 10ms, [slow]).any(sent => sent.is_sample)
+  expect run(edit rates, 80, 10ms, [slow]).count(sent => sent.is_sample) == 2
+}
