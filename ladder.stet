@@ -155,7 +155,19 @@ pub fn Ladder.plan(
       or not (old self).is_gamble(peer, size, allowance, result.steps[0].mode)
   }
 
-  claim if succeeds { (old self).has_safest(peer, size, allowance, result) }
+  claim if succeeds and not (old self).is_in_trouble(peer, size) {
+    (old self).has_safest(peer, size, chains.time_after_best(result, allowance), result)
+  }
+
+  claim if succeeds and (old self).is_in_trouble(peer, size) {
+    (old self).has_slowest_then_safest(
+      peer,
+      size,
+      chains.time_after_best(result, allowance),
+      result,
+    )
+  }
+
   claim if succeeds { (old self).has_last_resort(size, allowance, result) }
   claim if succeeds and result.is_sample {
     (old self).has_best_behind_sample(peer, size, allowance, result)
@@ -208,7 +220,7 @@ pub fn Ladder.plan(
   proof first_rung_is_best(old self, peer, size, rungs, allowance)
   proof hopeful_has_a_rung(old self, peer, size, rungs, allowance)
   proof if sample is some(rung) { sample_could_win(old self, peer, size, rungs, rung) }
-  chain = chains.build(rungs, sample, allowance, @options.attempts_per_mode)
+  chain = chains.build(rungs, sample, allowance, @options.attempts_per_mode, is_in_trouble)
   proof fallback_holds_for_modes(old self, peer, size, rungs, allowance, chain)
   chain
 }
@@ -472,17 +484,35 @@ spec fn Ladder.could_beat(self, peer: Peer, size: Size, mode: Int, other: Int) -
     > @stats_of(peer, size, other).success_ppm * attempt_picoseconds(@modes[mode], size)
 }
 
-// Whether the chain has a mode that's as reliable as any that would fit after one attempt in the
-// best.
-spec fn Ladder.has_safest(self, peer: Peer, size: Size, allowance: Duration, chain: Chain) -> Bool {
+// Whether the chain has a mode that's as reliable as any that fits this time.
+spec fn Ladder.has_safest(self, peer: Peer, size: Size, time: Duration, chain: Chain) -> Bool {
   opaque
 
   every other, mode in @modes {
-    if fits(mode, size, chains.time_after_best(chain, allowance)) {
+    if fits(mode, size, time) {
       any step in chain.steps {
         @stats_of(peer, size, step.mode).success_ppm >= @stats_of(peer, size, other).success_ppm
       }
     }
+  }
+}
+
+// Whether the chain has a mode that's as slow as any that fits this time, and one that's as
+// reliable as any that fits beside it.
+spec fn Ladder.has_slowest_then_safest(
+  self,
+  peer: Peer,
+  size: Size,
+  time: Duration,
+  chain: Chain,
+) -> Bool {
+  opaque
+
+  any step in chain.steps {
+    @has_safest(peer, size, chains.time_beside(chain, step.mode, step.attempt_time, time), chain)
+      and every mode in @modes {
+        if fits(mode, size, time) { @modes[step.mode].bits_per_second <= mode.bits_per_second }
+      }
   }
 }
 

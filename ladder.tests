@@ -121,9 +121,12 @@ test "untried modes rank below those that deliver and above dead ones, slowest f
   expect Ladder<Text>.new(three_modes.reversed()).ranking("buoy", 1000) == [2, 1, 0]
 }
 
-// Returns each step's mode and attempts, for 1000 bytes to the buoy.
+// Returns each step's mode and attempts.
+fn outline(chain: Chain) -> List<(Int, Int)> { chain.steps.map(step => (step.mode, step.attempts)) }
+
+// Plans 1000 bytes for the buoy.
 fn planned(take ladder: Ladder<Text>, allowance: Duration) -> List<(Int, Int)> {
-  ladder.plan("buoy", 1000, allowance).steps.map(step => (step.mode, step.attempts))
+  outline(ladder.plan("buoy", 1000, allowance))
 }
 
 test "a chain falls back from the best mode to the safest" {
@@ -168,6 +171,48 @@ test "the slowest mode is a last resort, even if it looks dead, but takes no tim
 
 test "a worse mode doesn't go before the safest" {
   expect planned(taught(80, 100, 90), 1s) == [(fast, 2), (medium, 2), (slow, 2)]
+}
+
+// Teaches each mode its percent, and then loses four attempts in one more mode that never fits.
+fn troubled(listed: [Mode], percents: [Int]) -> Ladder<Text> {
+  var ladder = Ladder<Text>.new(listed + [Mode { bits_per_second: 1 }])
+  for mode, percent in percents { teach(edit ladder, mode, percent) }
+  for _ in 0..4 { ladder.report("buoy", 1000, listed.size, :lost) }
+  ladder
+}
+
+test "in trouble, time is only set aside once for a last resort that's also the safest" {
+  ladder = troubled(three_modes, [100, 90, 70])
+  expect planned(ladder, 14ms) == [(fast, 2), (slow, 1)]
+  expect planned(ladder, 20ms) == [(fast, 2), (medium, 2), (slow, 1)]
+}
+
+test "in trouble, a last resort that's also the runner-up keeps that step" {
+  // These take 1 ms, 4 ms and 20 ms.
+  ladder = troubled(
+    [
+      Mode { bits_per_second: 8_000_000 },
+      Mode { bits_per_second: 2_000_000 },
+      Mode { bits_per_second: 4_000_000, overhead: 18ms },
+    ],
+    [50, 40, 100],
+  )
+
+  expect planned(ladder, 1s) == [(0, 2), (1, 2), (2, 2)]
+  expect planned(ladder, 25ms) == [(0, 1), (1, 1), (2, 1)]
+  expect planned(ladder, 24ms) == [(0, 2), (1, 2)]
+}
+
+test "in trouble, time is set aside for the higher ranked of two equally slow modes" {
+  twins = three_modes + [three_modes[slow]]
+  expect planned(troubled(twins, [10, 100, 90, 20]), 11ms) == [(fast, 1), (3, 1)]
+  expect planned(troubled(twins, [0, 100, 90, 0]), 11ms) == [(fast, 1), (slow, 1)]
+}
+
+test "in trouble, the last resort has to fit after both a sample and the best" {
+  var ladder = troubled(three_modes, [0, 90, 10])
+  expect outline(samples(edit ladder, 20, 14ms)[0]) == [(fast, 1), (medium, 1), (slow, 1)]
+  expect outline(samples(edit ladder, 20, 13ms)[0]) == [(fast, 1), (medium, 2)]
 }
 
 test "huge sizes, allowances and attempt counts are planned exactly" {

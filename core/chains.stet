@@ -25,6 +25,7 @@ pub fn build(
   sample: Rung?,
   allowance: Duration,
   attempts_per_mode: Attempts,
+  is_in_trouble: Bool,
 ) -> Chain {
   proved require rungs.all_distinct(rung => rung.mode)
   proved require if sample is some(rung) { rungs.has(rung) and rung.fits(allowance) }
@@ -38,7 +39,12 @@ pub fn build(
   claim every step in result.steps { step.attempts <= attempts_per_mode }
   claim result.has_all_retries(attempts_per_mode, allowance)
   claim has_last_resort(result, rungs, allowance)
-  claim has_safest(result, rungs, time_after_best(result, allowance))
+  claim if is_in_trouble {
+    has_slowest_then_safest(result, rungs, time_after_best(result, allowance))
+  } else {
+    has_safest(result, rungs, time_after_best(result, allowance))
+  }
+
   claim if is_ranked(rungs) and result.is_sample {
     has_best_behind_sample(result, rungs, allowance)
   }
@@ -59,9 +65,15 @@ pub fn build(
 
   spec lead = chain.steps.size
   spec left = allowance - chain.worst_case - (best.attempt_time else 0s)
-  chain.add_best_to_safest(best, unused, attempts_per_mode, allowance)
+  rescue = if is_in_trouble {
+    slowest_after(sample, best, unused, allowance - chain.worst_case)
+  } else {
+    none
+  }
+
+  chain.add_best_to_safest(best, rescue, unused, attempts_per_mode, allowance)
   prove if sample is some(rung) { chain.has_mode(rung.mode) }
-  prove has_safest(chain, rungs, left)
+  prove has_safest(chain, rungs, left - (rescue?.attempt_time else 0s))
   chain.add_last_resort(rungs, attempts_per_mode, allowance)
   prove chain.steps.size > lead and is_step_of(chain.steps[lead], best)
   prove if sample is some(rung) { is_step_of(chain.steps[0], rung) }
@@ -69,10 +81,12 @@ pub fn build(
   chain
 }
 
-// Adds the best of the unused modes, the runner-up and the safest.
+// Adds the best of the unused modes, the runner-up and the safest. A rescue is the last resort of a
+// link in trouble. Unless it's one of these steps, they leave time for one attempt in it.
 fn Chain.add_best_to_safest(
   edit self,
   best: Rung,
+  rescue: Rung?,
   unused: [Rung],
   most: Attempts,
   allowance: Duration,
@@ -80,31 +94,39 @@ fn Chain.add_best_to_safest(
   proved require unused.all_distinct(rung => rung.mode), unused.has(best)
   proved require every rung in unused { not @has_mode(rung.mode) }
   proved require @has_room(best, allowance), @steps.size == if @is_sample { 1 } else { 0 }
+  proved require if rescue is some(rung) {
+    unused.has(rung) and fits_after(best, rung, allowance - @worst_case)
+  }
 
   spec lead = (old @steps).size
   spec left = allowance - old @worst_case - (best.attempt_time else 0s)
 
   claim @extends(old self, unused, most, allowance)
   claim lead < @steps.size <= 3 and is_step_of(@steps[lead], best)
-  claim @has_all_retries(most, allowance)
-  claim has_safest(self, unused, left)
+  claim @worst_case <= allowance - @time_owed(rescue)
+  claim @has_all_retries(most, allowance - @time_owed(rescue))
+  claim has_safest(self, unused, left - (rescue?.attempt_time else 0s))
 
   // One attempt in a safer mode is worth more than another in the one that has just failed, so its
   // time is set aside before the best mode gets a second.
-  safest = safest_after(best, unused, allowance - @worst_case)
-  early_limit = allowance - (safest?.attempt_time else 0s)
+  safest = safest_after(best, rescue, unused, allowance - @worst_case)
+  before_safest = if safest == rescue { allowance } else { allowance - @time_owed(safest) }
+  early_limit = before_safest - @time_owed(rescue)
   @add(best, most, early_limit)
   prove @has_all_retries(most, early_limit)
   prove if safest is some(rung) { @can_add(rung, allowance) }
 
   // A sample takes the runner-up's place, so that a chain never has more than four steps. The
-  // safest mode may itself be the runner-up, and then a worse one shouldn't go before it.
-  runner_up = unused.first_where(rung => rung == safest or @can_add(rung, early_limit))
-  if not @is_sample and runner_up is some(rung) and rung != safest { @add(rung, most, early_limit) }
+  // safest mode or the rescue may be the runner-up, and then a worse one shouldn't go before it.
+  runner_up =
+    unused.first_where(rung => rung == safest or rung == rescue or @can_add(rung, early_limit))
+  if not @is_sample and runner_up is some(rung) and rung != safest {
+    @add(rung, most, @limit_for(rung, rescue, before_safest))
+  }
 
-  prove @has_all_retries(most, early_limit)
+  prove @has_all_retries(most, before_safest - @time_owed(rescue))
   prove if safest is some(rung) { @can_add(rung, allowance) }
-  if safest is some(rung) { @add(rung, most, allowance) }
+  if safest is some(rung) { @add(rung, most, @limit_for(rung, rescue, allowance)) }
   prove unused.has(safest else best) and @has_mode((safest else best).mode)
 }
 
@@ -118,23 +140,29 @@ fn Chain.add_last_resort(edit self, rungs: [Rung], most: Attempts, allowance: Du
   if usable.min_by(rung => rung.bits_per_second) is some(slowest) { @add(slowest, most, allowance) }
 }
 
-// Returns the safest mode that's safer than the best, and fits after one attempt in that.
-fn safest_after(best: Rung, rungs: [Rung], time: Duration) -> Rung? {
-  claim if result is some(rung) {
-    rungs.has(rung)
-      and rung != best
-      and best.attempt_time is some(first)
-      and rung.fits(time - first)
-  }
+// Returns the slowest mode that fits after one attempt in the best, if it's slower than both that
+// and the sample.
+fn slowest_after(sample: Rung?, best: Rung, rungs: [Rung], time: Duration) -> Rung? {
+  left = time - try best.attempt_time
+  speed = min(best.bits_per_second, (sample else best).bits_per_second)
+  slower = rungs.filter(rung => rung.bits_per_second < speed and rung.fits(left))
+  slower.min_by(rung => rung.bits_per_second)
+}
 
+// Returns the safest mode that's safer than the best, and fits after one attempt in that. It may be
+// the rescue, but can't take the rescue's time.
+fn safest_after(best: Rung, rescue: Rung?, rungs: [Rung], time: Duration) -> Rung? {
+  claim if result is some(rung) { rungs.has(rung) and fits_after(best, rung, time) }
   claim every other in rungs {
-    if best.attempt_time is some(first) and other.fits(time - first) {
+    if best.attempt_time is some(first)
+        and other.fits(time - first - (rescue?.attempt_time else 0s)) {
       other.stats.success_ppm <= (result else best).stats.success_ppm
     }
   }
 
   left = time - try best.attempt_time
-  safer = rungs.filter(rung => safety(rung) > safety(best) and rung.fits(left))
+  spare = left - (rescue?.attempt_time else 0s)
+  safer = rungs.filter(rung => safety(rung) > safety(best) and (rung == rescue or rung.fits(spare)))
   safer.max_by(safety)
 }
 
@@ -146,6 +174,20 @@ fn Chain.has_room(self, rung: Rung, limit: Duration) -> Bool { rung.fits(limit -
 
 fn Chain.can_add(self, rung: Rung, limit: Duration) -> Bool {
   @has_room(rung, limit) and not @has_mode(rung.mode)
+}
+
+// The time to set aside for a rung, which is one attempt until it has its step.
+fn Chain.time_owed(self, wanted: Rung?) -> Duration {
+  if wanted is some(rung) and not @has_mode(rung.mode) {
+    rung.attempt_time else panic("a rung that fits has an attempt time")
+  } else {
+    0s
+  }
+}
+
+// When a rung's attempts have to end, so that the rescue can still end within the limit.
+fn Chain.limit_for(self, rung: Rung, rescue: Rung?, limit: Duration) -> Duration {
+  if rung == rescue { limit } else { limit - @time_owed(rescue) }
 }
 
 // Adds as many attempts as end within the limit, up to the most. A mode gets only one step.
@@ -176,6 +218,10 @@ fn Chain.add(edit self, rung: Rung, most: Attempts, limit: Duration) {
 
 spec fn is_step_of(step: Step, rung: Rung) -> Bool {
   step.mode == rung.mode and rung.attempt_time == step.attempt_time
+}
+
+spec fn fits_after(best: Rung, other: Rung, time: Duration) -> Bool {
+  other != best and best.attempt_time is some(first) and other.fits(time - first)
 }
 
 // Whether steps were only added at the end, from these rungs and within these limits.
@@ -225,6 +271,31 @@ pub spec fn has_safest(chain: Chain, rungs: [Rung], time: Duration) -> Bool {
       }
     }
   }
+}
+
+// Whether the chain has a mode that's as slow as any rung that fits this time, and one that's as
+// reliable as any that fits beside it.
+pub spec fn has_slowest_then_safest(chain: Chain, rungs: [Rung], time: Duration) -> Bool {
+  any rung in rungs {
+    chain.has_mode(rung.mode)
+      and (every other in rungs {
+        if other.fits(time) { rung.bits_per_second <= other.bits_per_second }
+      })
+      and has_safest(chain, rungs, time_beside(chain, rung.mode, rung.attempt_time, time))
+  }
+}
+
+// What an attempt in this mode leaves of `time_after_best`, which has already allowed for the
+// sample and the best.
+pub spec fn time_beside(
+  chain: Chain,
+  mode: Int,
+  attempt_time: Duration?,
+  time: Duration,
+) -> Duration {
+  is_allowed_for =
+    chain.steps.get(0)?.mode == mode or (chain.is_sample and chain.steps.get(1)?.mode == mode)
+  if is_allowed_for { time } else { time - (attempt_time else 0s) }
 }
 
 // Whether the second step is the best of the other rungs that fit after the first, if any do.

@@ -68,14 +68,23 @@ proof fn fallback_holds_for_modes<Peer: Key + Copy + Owned>(
   allowance: Duration,
   chain: Chain,
 ) {
+  spec left = chains.time_after_best(chain, allowance)
+
   require ladder.is_ranking(peer, size, rungs)
-  require every step in chain.steps { 0 <= step.mode < ladder.modes.size }
+  require every step in chain.steps {
+    0 <= step.mode < ladder.modes.size
+      and ladder.modes[step.mode].attempt_time(size) == step.attempt_time
+  }
+
   require chains.has_last_resort(chain, rungs, allowance)
-  require chains.has_safest(chain, rungs, chains.time_after_best(chain, allowance))
   require if chain.is_sample { chains.has_best_behind_sample(chain, rungs, allowance) }
 
   claim ladder.has_last_resort(size, allowance, chain)
-  claim ladder.has_safest(peer, size, allowance, chain)
+  claim if chains.has_safest(chain, rungs, left) { ladder.has_safest(peer, size, left, chain) }
+  claim if chains.has_slowest_then_safest(chain, rungs, left) {
+    ladder.has_slowest_then_safest(peer, size, left, chain)
+  }
+
   claim if chain.is_sample { ladder.has_best_behind_sample(peer, size, allowance, chain) }
 }
 

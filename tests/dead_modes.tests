@@ -1,6 +1,6 @@
 // Sends messages over links on which each mode either always delivers, or never does.
 
-import ladder { Ladder, Mode }
+import ladder { Ladder, Mode, Options }
 
 // An attempt takes 9 ms, 3 ms and 2 ms.
 const size = 9
@@ -73,4 +73,43 @@ test "a wait runs from a safe sample too, and refused messages don't shorten it"
   for _ in 0..500 { expect rates.plan(0, size, 1ms) fails :no_mode_fits }
   expect not run(edit rates, 160, 10ms, [slow]).any(sent => sent.is_sample)
   expect run(edit rates, 80, 10ms, [slow]).count(sent => sent.is_sample) == 2
+}
+
+// The slow mode's only attempt failed long ago.
+fn with_old_failure(options: Options) -> Ladder<Int> {
+  var rates = Ladder<Int>.new(modes, options)
+  rates.report(0, size, slow, :lost)
+  rates.report(0, size, medium, :delivered)
+  for _ in 0..1000 { rates.report(0, size, fast, :delivered) }
+  rates
+}
+
+// Returns each step's mode and attempts.
+fn planned(take rates: Ladder<Int>, allowance: Duration) -> List<(Int, Int)> {
+  rates.plan(0, size, allowance).steps.map(step => (step.mode, step.attempts))
+}
+
+test "time is set aside for the last resort only while a link is in trouble" {
+  var rates = with_old_failure(Options { sample_percent: 0 })
+  for _ in 0..3 { rates.report(0, size, fast, :lost) }
+  expect planned(rates, 12ms) == [(fast, 2), (medium, 2)]
+
+  rates.report(0, size, fast, :lost)
+  expect planned(rates, 10ms) == [(fast, 2), (medium, 2)]
+  expect planned(rates, 11ms) == [(fast, 1), (slow, 1)]
+  expect planned(rates, 12ms) == [(fast, 1), (slow, 1)]
+  expect planned(rates, 13ms) == [(fast, 2), (slow, 1)]
+  expect planned(rates, 14ms) == [(fast, 1), (medium, 1), (slow, 1)]
+  expect planned(rates, 100ms) == [(fast, 2), (medium, 2), (slow, 2)]
+
+  rates.report(0, size, fast, :delivered)
+  expect planned(rates, 12ms) == [(fast, 2), (medium, 2)]
+}
+
+test "an old failure doesn't hide the only mode that works" {
+  var rates = with_old_failure(Options {})
+  expect run(edit rates, 500, 12ms, [slow]).count(sent => sent.is_lost) <= 10
+
+  var unsampled = with_old_failure(Options { sample_percent: 0 })
+  expect run(edit unsampled, 500, 12ms, [slow]).find_last_where(sent => sent.is_lost) == 0
 }

@@ -33,13 +33,23 @@ fn Past.bars_risky_sample(self, mode: Int) -> Bool {
     and @messages.last_items(199).has(mode)
 }
 
-// Each step is a mode and its attempts.
-data Draft { steps: List<(Int, Int)> = [], ms_left: Int }
+// Each step is a mode and its attempts. The time left doesn't include what's been set aside.
+data Draft { steps: List<(Int, Int)> = [], ms_left: Int, set_aside: Set<Int> = Set() }
 
 fn Draft.has(self, mode: Int) -> Bool { @steps.any(step => step.0 == mode) }
 
+fn Draft.has_room(self, rates: Ladder<Int>, mode: Int) -> Bool {
+  @set_aside.has(mode) or ms(rates, mode) <= @ms_left
+}
+
+fn Draft.reserve(edit self, rates: Ladder<Int>, mode: Int) {
+  if not @set_aside.has(mode) { @ms_left -= ms(rates, mode) }
+  @set_aside.add(mode)
+}
+
 fn Draft.give(edit self, rates: Ladder<Int>, mode: Int, most: Int) {
-  var attempts = 0
+  @reserve(rates, mode)
+  var attempts = 1
   while attempts < most and ms(rates, mode) <= @ms_left {
     attempts += 1
     @ms_left -= ms(rates, mode)
@@ -48,38 +58,49 @@ fn Draft.give(edit self, rates: Ladder<Int>, mode: Int, most: Int) {
   @steps.push((mode, attempts))
 }
 
-fn expected_steps(rates: Ladder<Int>, sample: Int?, allowance_ms: Int) -> List<(Int, Int)> {
+fn expected_steps(
+  rates: Ladder<Int>,
+  sample: Int?,
+  allowance_ms: Int,
+  is_in_trouble: Bool,
+) -> List<(Int, Int)> {
   most = rates.options.attempts_per_mode
   ranking = rates.ranking(0, size)
+  slowest_first = ranking.sorted_by(mode => speed(rates, mode))
   var draft = Draft { ms_left: allowance_ms }
   if sample is some(mode) { draft.give(rates, mode, 1) }
 
   usable = ranking.filter(mode => mode != sample and ms(rates, mode) <= draft.ms_left)
   best = usable.first() else return draft.steps
+  draft.reserve(rates, best)
+  if is_in_trouble
+      and slowest_first.first_where(mode => ms(rates, mode) <= draft.ms_left) is some(slowest)
+      and [sample else best, best].all(mode => speed(rates, slowest) < speed(rates, mode)) {
+    draft.reserve(rates, slowest)
+  }
+
   var safest = best
   for mode in usable {
     is_safer = rate(rates, mode) > rate(rates, safest)
       or (rate(rates, mode) == rate(rates, safest) and speed(rates, mode) < speed(rates, safest))
-    if is_safer and ms(rates, best) + ms(rates, mode) <= draft.ms_left { safest = mode }
+    if is_safer and draft.has_room(rates, mode) { safest = mode }
   }
 
-  set_aside = if safest == best { 0 } else { ms(rates, safest) }
-  draft.ms_left -= set_aside
+  draft.reserve(rates, safest)
   draft.give(rates, best, most)
   for mode in usable[1..] {
     if sample is not none or mode == safest { break }
-    if ms(rates, mode) <= draft.ms_left {
+    if draft.has_room(rates, mode) {
       draft.give(rates, mode, most)
       break
     }
   }
 
-  draft.ms_left += set_aside
   if safest != best { draft.give(rates, safest, most) }
 
-  for mode in ranking.sorted_by(mode => speed(rates, mode)) {
+  for mode in slowest_first {
     if draft.has(mode) { break }
-    if ms(rates, mode) <= draft.ms_left {
+    if draft.has_room(rates, mode) {
       draft.give(rates, mode, most)
       break
     }
@@ -134,8 +155,16 @@ fn compare_with_model(seed: Int, messages: Int = 100) -> Int {
     chain = rates.plan(0, size, allowance_ms * 1ms, may_sample)
     sample = if chain.is_sample { expected_sample(rates, past, allowance_ms) } else { none }
     expect chain.is_sample == (may_sample and sample is not none)
-    expect chain.steps.map(step => (step.mode, Int(step.attempts)))
-      == expected_steps(rates, sample, allowance_ms)
+    steps = chain.steps.map(step => (step.mode, Int(step.attempts)))
+    expect steps == expected_steps(rates, sample, allowance_ms, past.is_in_trouble())
+
+    // Trouble never changes the first mode, or a chain that has time to spare for any mode.
+    untroubled = expected_steps(rates, sample, allowance_ms, false)
+    spare_ms = allowance_ms - untroubled.sum(step => step.1 * ms(rates, step.0))
+    expect steps[0].0 == untroubled[0].0
+    if rates.ranking(0, size).all(mode => ms(rates, mode) <= spare_ms) {
+      expect steps == untroubled
+    }
 
     past.messages.push(sample)
 
