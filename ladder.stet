@@ -53,8 +53,8 @@ Problem is Shown {
 // All that's known about one peer and one size class.
 type Link { history: History, sampler: Sampler }
 
-fn Link.new(mode_count: Size, options: Options) -> Link {
-  Link { history: History.new(mode_count), sampler: Sampler.new(options.sample_percent) }
+fn Link.new(mode_count: Size, options: Options, number: Int) -> Link {
+  Link { history: History.new(mode_count), sampler: Sampler.new(options.sample_percent, number) }
 }
 
 // A mode is named by its position in `modes`. Each peer's links are keyed by their size class.
@@ -62,6 +62,8 @@ pub type Ladder<Peer: Key + Copy + Owned> {
   pub readonly modes: List<Mode>,
   pub readonly options: Options,
   peers: Map<Peer, Map<Int, Link>>,
+  // This includes those that have been forgotten, so that no two links get the same number.
+  links_made: Int = 0,
 }
   claim every _, links in @peers {
     every _, link in links {
@@ -212,9 +214,7 @@ pub fn Ladder.plan(
   rungs = @rungs(peer, size)
   if not rungs.any(rung => rung.fits(allowance)) { fail :no_mode_fits }
 
-  class = @size_class(size)
-  edit links = @peers.get_or_insert_by(peer, () => Map())
-  edit link = links.get_or_insert_by(class, () => Link.new(@modes.size, @options))
+  edit link = @use_link(peer, size)
   is_in_trouble = link.history.is_in_trouble()
   sample = link.sampler.next(rungs, allowance, may_sample, is_in_trouble)
   proof first_rung_is_best(old self, peer, size, rungs, allowance)
@@ -268,9 +268,7 @@ pub fn Ladder.report(edit self, peer: Peer, size: Size, mode: Int, outcome: Outc
   }
 
   if not (0 <= mode < @modes.size) { fail :unknown_mode(mode) }
-  class = @size_class(size)
-  edit links = @peers.get_or_insert_by(peer, () => Map())
-  edit link = links.get_or_insert_by(class, () => Link.new(@modes.size, @options))
+  edit link = @use_link(peer, size)
   link.history.record(mode, outcome, @options.memory)
 }
 
@@ -330,6 +328,16 @@ fn Ladder.rungs(self, peer: Peer, size: Size) -> List<Rung> {
   rank(@modes, link.history, size)
 }
 
+// Returns a link, after making it if this is its first use.
+fn Ladder.use_link(edit self, peer: Peer, size: Size) -> edit Link {
+  class = @size_class(size)
+  edit links = @peers.get_or_insert_by(peer, () => Map())
+  links.get_or_insert_by(class, () => {
+    @links_made += 1
+    Link.new(@modes.size, @options, @links_made - 1)
+  })
+}
+
 fn Ladder.link(self, peer: Peer, size: Size) -> read Link? {
   links = try @peers.get(peer)
   links.get(@size_class(size))
@@ -386,7 +394,11 @@ spec fn Ladder.is_failing(self, peer: Peer, size: Size, mode: Int) -> Bool {
 
 // The sampler that a link has, or would be given.
 spec fn Ladder.sampler_of(self, peer: Peer, size: Size) -> Sampler {
-  if @link(peer, size) is some(link) { link.sampler } else { Sampler.new(@options.sample_percent) }
+  if @link(peer, size) is some(link) {
+    link.sampler
+  } else {
+    Sampler.new(@options.sample_percent, @links_made)
+  }
 }
 
 // The number of the message that last sampled a mode, counting from 1, or 0 if none has.
@@ -399,10 +411,10 @@ spec fn Ladder.messages_of(self, peer: Peer, size: Size) -> Int {
   if @link(peer, size) is some(link) { link.sampler.messages } else { 0 }
 }
 
-// Whether a link's next message brings its credit up to a whole sample, and wins the coin toss.
+// Whether a link's next message brings its credit up to a whole sample, and isn't put off.
 spec fn Ladder.is_sample_due(self, peer: Peer, size: Size) -> Bool {
   @credit_of(peer, size) + @options.sample_percent >= 100
-    and not sampling.is_put_off(@messages_of(peer, size))
+    and not @sampler_of(peer, size).is_put_off()
 }
 
 // Whether sampling this mode would risk the message on a failing mode, on a link that's not in

@@ -13,6 +13,8 @@ const risky_sample_wait = 200
 // be saved, so a long run with nothing to sample isn't followed by a burst.
 pub type Sampler {
   pub readonly percent: Percent,
+  // How many links were first used before this one. It keeps their samples from coinciding.
+  pub readonly link_number: Int,
   pub readonly credit: Credit = 0,
   pub readonly messages: Int = 0,
   // For each mode, the number of the message that last sampled it.
@@ -22,7 +24,9 @@ pub type Sampler {
 
 pub type Credit = Int where 0 <= it < 100
 
-pub fn Sampler.new(percent: Percent) -> Sampler { Sampler { percent } }
+pub fn Sampler.new(percent: Percent, link_number: Int) -> Sampler {
+  Sampler { percent, link_number }
+}
 
 // Counts a message, and returns the mode that it should sample, if any. The rungs come best first.
 pub fn Sampler.next(
@@ -32,10 +36,10 @@ pub fn Sampler.next(
   may_sample: Bool,
   is_in_trouble: Bool,
 ) -> Rung? {
-  claim @percent == old @percent
+  claim @percent == old @percent and @link_number == old @link_number
   claim @messages == old @messages + 1
   claim @credit == min(old @credit + @percent - if result is none { 0 } else { 100 }, 99)
-  claim if may_sample and old @credit + @percent >= 100 and not is_put_off(old @messages) {
+  claim if may_sample and old @credit + @percent >= 100 and not (old self).is_put_off() {
     (result is not none) == (old self).has_hopeful(rungs, allowance, is_in_trouble)
   }
 
@@ -64,7 +68,7 @@ pub fn Sampler.next(
   }
 
   credit = @credit + @percent
-  is_due = may_sample and credit >= 100 and not is_put_off(@messages)
+  is_due = may_sample and credit >= 100 and not @is_put_off()
   sample = if is_due { @longest_waiting(rungs, allowance, is_in_trouble) } else { none }
 
   @messages += 1
@@ -78,10 +82,23 @@ pub fn Sampler.next(
   sample
 }
 
+// Whether the next message goes without a sample, even if one has been earned.
+pub fn Sampler.is_put_off(self) -> Bool {
+  (i128(@messages) + 1) * @percent < 100 + start_delay(@link_number)
+    or loses_toss(@link_number, @messages)
+}
+
+// How much more than its cost a link has to earn before its first sample. A head start would
+// overspend the share. Steps of 2^32 over the golden ratio spread any run of links evenly.
+fn start_delay(link_number: Int) -> Credit {
+  fraction = u32.wrap(link_number) *% 2_654_435_769
+  (Int(fraction) * 100) >> 32
+}
+
 // A repeatable coin toss. Evenly spaced samples could keep landing on the same kind of message in
 // traffic that has a rhythm, and never try the modes that only fit the other kinds.
-pub fn is_put_off(message_number: Int) -> Bool {
-  var coin = random.stream(0, message_number)
+fn loses_toss(link_number: Int, message_number: Int) -> Bool {
+  var coin = random.stream(link_number, message_number)
   coin.below(2) == 0
 }
 

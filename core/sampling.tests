@@ -13,7 +13,7 @@ test "rounding doesn't turn a tie into a reason to sample" {
 
 test "the coin puts off about half of the samples, however old the link is" {
   start = each(0, 1 << 16, 1 << 24, 1 << 31, 1 << 32, 1 << 53, Int.max_value() - 1000)
-  tosses = List.filled_by(1000, n => is_put_off(start + n))
+  tosses = List.filled_by(1000, n => loses_toss(0, start + n))
   expect 450 <= tosses.count(toss => toss) <= 550
   expect tosses.chunks(20).all(run => run.has(false))
 }
@@ -23,7 +23,7 @@ test "a failing mode that was sampled at message 12 may have a risky sample at m
   modes = [Mode { bits_per_second: 8000 }, Mode { bits_per_second: 24_000 }]
   best = rung_for(modes, History.new(2), 9, 0)
   failing = Rung { ..rung_for(modes, History.new(2), 9, 1), is_failing: true }
-  var sampler = Sampler.new(10)
+  var sampler = Sampler.new(10, 0)
   expect not sampler.must_wait(failing, best, 10ms)
 
   sampler.messages = 210

@@ -113,3 +113,29 @@ test "an old failure doesn't hide the only mode that works" {
   var unsampled = with_old_failure(Options { sample_percent: 0 })
   expect run(edit unsampled, 500, 12ms, [slow]).find_last_where(sent => sent.is_lost) == 0
 }
+
+// Returns 300 rounds, each of one message to each of 1000 peers for which only the slow mode works.
+fn poll(allowance: Duration) -> List<List<Sent>> {
+  var rates = Ladder<Int>.new(modes), rounds = List.filled(300, List<Sent>())
+  for edit round in rounds {
+    for peer in 0..1000 { round.push(send(edit rates, peer, allowance, [slow])) }
+  }
+
+  rounds
+}
+
+test "peers that are polled in turn are sampled in different rounds, repeatably" {
+  set_time_limit(120s)
+  rounds = poll(30ms)
+  expect rounds.all(round => round.count(sent => sent.is_sample) <= 200)
+  for peer in 0..1000 {
+    expect 20 <= rounds.count(round => round[peer].is_sample) <= 30
+  }
+
+  expect poll(30ms) == rounds
+}
+
+test "risky samples don't cost a whole round of polls" {
+  set_time_limit(120s)
+  expect poll(10ms).all(round => round.count(sent => sent.is_lost) <= 200)
+}
