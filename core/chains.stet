@@ -39,7 +39,7 @@ pub fn build(
   claim every step in result.steps { step.attempts <= attempts_per_mode }
   claim result.has_all_retries(attempts_per_mode, allowance)
   claim has_last_resort(result, rungs, allowance)
-  claim if is_in_trouble {
+  claim if is_in_trouble and not result.steps.is_empty() {
     has_slowest_then_safest(result, rungs, time_after_best(result, allowance))
   } else {
     has_safest(result, rungs, time_after_best(result, allowance))
@@ -71,13 +71,29 @@ pub fn build(
     none
   }
 
+  spec first = sample else best
+  spec slowest = rescue else if first.bits_per_second < best.bits_per_second { first } else { best }
+  prove rungs.has(slowest) and if is_in_trouble { is_as_slow_as_any(slowest, rungs, left) }
+
   chain.add_best_to_safest(best, rescue, unused, attempts_per_mode, allowance)
   prove if sample is some(rung) { chain.has_mode(rung.mode) }
   prove has_safest(chain, rungs, left - (rescue?.attempt_time else 0s))
-  chain.add_last_resort(rungs, attempts_per_mode, allowance)
+  if rescue is some(rung) {
+    chain.add(rung, attempts_per_mode, allowance)
+    prove chain.has_all_retries(attempts_per_mode, allowance)
+    prove chain.has_mode(rung.mode) and chain.worst_case >= allowance - left
+    prove has_last_resort(chain, rungs, allowance)
+  } else {
+    chain.add_last_resort(rungs, attempts_per_mode, allowance)
+  }
+
   prove chain.steps.size > lead and is_step_of(chain.steps[lead], best)
   prove if sample is some(rung) { is_step_of(chain.steps[0], rung) }
   prove time_after_best(chain, allowance) == left
+  prove chain.has_mode(slowest.mode)
+  prove time_beside(chain, slowest.mode, slowest.attempt_time, left)
+    == left - (rescue?.attempt_time else 0s)
+  prove has_safest(chain, rungs, left - (rescue?.attempt_time else 0s))
   chain
 }
 
@@ -103,7 +119,7 @@ fn Chain.add_best_to_safest(
 
   claim @extends(old self, unused, most, allowance)
   claim lead < @steps.size <= 3 and is_step_of(@steps[lead], best)
-  claim @worst_case <= allowance - @time_owed(rescue)
+  claim allowance - left <= @worst_case <= allowance - @time_owed(rescue)
   claim @has_all_retries(most, allowance - @time_owed(rescue))
   claim has_safest(self, unused, left - (rescue?.attempt_time else 0s))
 
@@ -152,6 +168,8 @@ fn slowest_after(sample: Rung?, best: Rung, rungs: [Rung], time: Duration) -> Ru
 // Returns the safest mode that's safer than the best, and fits after one attempt in that. It may be
 // the rescue, but can't take the rescue's time.
 fn safest_after(best: Rung, rescue: Rung?, rungs: [Rung], time: Duration) -> Rung? {
+  proved require if rescue is some(rung) { fits_after(best, rung, time) }
+
   claim if result is some(rung) { rungs.has(rung) and fits_after(best, rung, time) }
   claim every other in rungs {
     if best.attempt_time is some(first)
@@ -278,10 +296,14 @@ pub spec fn has_safest(chain: Chain, rungs: [Rung], time: Duration) -> Bool {
 pub spec fn has_slowest_then_safest(chain: Chain, rungs: [Rung], time: Duration) -> Bool {
   any rung in rungs {
     chain.has_mode(rung.mode)
-      and (every other in rungs {
-        if other.fits(time) { rung.bits_per_second <= other.bits_per_second }
-      })
+      and is_as_slow_as_any(rung, rungs, time)
       and has_safest(chain, rungs, time_beside(chain, rung.mode, rung.attempt_time, time))
+  }
+}
+
+pub spec fn is_as_slow_as_any(rung: Rung, rungs: [Rung], time: Duration) -> Bool {
+  every other in rungs {
+    if other.fits(time) { rung.bits_per_second <= other.bits_per_second }
   }
 }
 

@@ -86,6 +86,20 @@ proof fn fallback_holds_for_modes<Peer: Key + Copy + Owned>(
   }
 
   claim if chain.is_sample { ladder.has_best_behind_sample(peer, size, allowance, chain) }
+
+  prove every time: Duration {
+    if chains.has_safest(chain, rungs, time) { ladder.has_safest(peer, size, time, chain) }
+  }
+
+  prove every rung in rungs {
+    if chains.is_as_slow_as_any(rung, rungs, left) {
+      every mode in ladder.modes {
+        if fits(mode, size, left) {
+          ladder.modes[rung.mode].bits_per_second <= mode.bits_per_second
+        }
+      }
+    }
+  }
 }
 
 proof fn hopeful_has_a_rung<Peer: Key + Copy + Owned>(
