@@ -8,7 +8,7 @@ must only panic explicitly
 part proofs/rungs
 
 import ./core/chains
-import ./core/history { History, is_counted, is_faded, is_mean, perfect }
+import ./core/history { History, is_counted, is_faded, is_mean, losses_after, perfect }
 import ./core/modes { attempt_picoseconds, fits }
 import ./core/ranking { Rung, best_that_fits, is_ranked, rank }
 import ./core/sampling { Sampler }
@@ -157,6 +157,18 @@ pub fn Ladder.plan(
       or not (old self).is_gamble(peer, size, allowance, result.steps[0].mode)
   }
 
+  // Any sample starts its own mode's wait. The others keep their places in line.
+  claim if succeeds {
+    every mode: Int {
+      @last_sample_of(peer, size, mode)
+        == if result.is_sample and result.steps[0].mode == mode {
+          @messages_of(peer, size)
+        } else {
+          (old self).last_sample_of(peer, size, mode)
+        }
+    }
+  }
+
   claim if succeeds and not (old self).is_in_trouble(peer, size) {
     (old self).has_safest(peer, size, chains.time_after_best(result, allowance), result)
   }
@@ -177,6 +189,11 @@ pub fn Ladder.plan(
 
   claim every any_peer: Peer, any_size: Size, mode: Int {
     @stats_of(any_peer, any_size, mode) == (old self).stats_of(any_peer, any_size, mode)
+  }
+
+  claim @losses_of(peer, size) == (old self).losses_of(peer, size)
+  claim every mode: Int {
+    @mode_losses_of(peer, size, mode) == (old self).mode_losses_of(peer, size, mode)
   }
 
   // Only this link earns credit, and a sample is paid for. proved.stet adds this up over a run.
@@ -216,7 +233,15 @@ pub fn Ladder.plan(
 
   edit link = @use_link(peer, size)
   is_in_trouble = link.history.is_in_trouble()
+
+  // These steps tie the sampler to the ladder's claims, which otherwise take a very long search.
+  prove identical(link.sampler, (old self).sampler_of(peer, size))
+  prove link.sampler.credit == (old self).credit_of(peer, size)
+  prove link.sampler.percent == (old self).options.sample_percent
+  prove is_in_trouble == (old self).is_in_trouble(peer, size)
   sample = link.sampler.next(rungs, allowance, may_sample, is_in_trouble)
+  spec credit = link.sampler.credit
+  prove @credit_of(peer, size) == credit
   proof first_rung_is_best(old self, peer, size, rungs, allowance)
   proof hopeful_has_a_rung(old self, peer, size, rungs, allowance)
   proof if sample is some(rung) { sample_could_win(old self, peer, size, rungs, rung) }
@@ -259,6 +284,19 @@ pub fn Ladder.report(edit self, peer: Peer, size: Size, mode: Int, outcome: Outc
 
   claim every other: Int {
     other == mode or @rate_of(peer, size, other) == (old self).rate_of(peer, size, other)
+  }
+
+  // These say when a link is in trouble, and when a mode is failing.
+  claim if succeeds {
+    @losses_of(peer, size) == losses_after((old self).losses_of(peer, size), outcome)
+  }
+
+  claim if succeeds {
+    every other in 0..@modes.size {
+      before = (old self).mode_losses_of(peer, size, other)
+      @mode_losses_of(peer, size, other)
+        == if other == mode { losses_after(before, outcome) } else { before }
+    }
   }
 
   // Other links' results don't fade, and this link's modes keep their turns to be sampled.
@@ -402,12 +440,14 @@ spec fn Ladder.sampler_of(self, peer: Peer, size: Size) -> Sampler {
 }
 
 // The number of the message that last sampled a mode, counting from 1, or 0 if none has.
-spec fn Ladder.last_sample_of(self, peer: Peer, size: Size, mode: Int) -> Int {
+pub spec fn Ladder.last_sample_of(self, peer: Peer, size: Size, mode: Int) -> Int {
+  claim 0 <= result <= @messages_of(peer, size)
+
   if @link(peer, size) is some(link) { link.sampler.last_turn(mode) } else { 0 }
 }
 
 // How many chains a link has been given.
-spec fn Ladder.messages_of(self, peer: Peer, size: Size) -> Int {
+pub spec fn Ladder.messages_of(self, peer: Peer, size: Size) -> Int {
   if @link(peer, size) is some(link) { link.sampler.messages } else { 0 }
 }
 
@@ -419,7 +459,7 @@ spec fn Ladder.is_sample_due(self, peer: Peer, size: Size) -> Bool {
 
 // Whether sampling this mode would risk the message on a failing mode, on a link that's not in
 // trouble.
-spec fn Ladder.is_gamble(self, peer: Peer, size: Size, allowance: Duration, mode: Int) -> Bool {
+pub spec fn Ladder.is_gamble(self, peer: Peer, size: Size, allowance: Duration, mode: Int) -> Bool {
   opaque
 
   0 <= mode < @modes.size

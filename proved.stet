@@ -32,6 +32,49 @@ pub fn count_samples(edit rates: Ladder<Text>, calls: [Call], peer: Text, size: 
   counts
 }
 
+pub data Gap { mode: Int, messages: Int }
+
+// Plans a message, makes any calls that don't forget its peer, and plans another on a copy of the
+// ladder. If both are samples of one mode, returns how many of the link's messages apart they are.
+pub fn gap_between_samples(
+  edit rates: Ladder<Text>,
+  peer: Text,
+  size: Size,
+  first_allowance: Duration,
+  calls: [Call],
+  last_allowance: Duration,
+) -> Gap? {
+  claim if result is some(gap) and rates.is_gamble(peer, size, last_allowance, gap.mode) {
+    gap.messages >= 200
+  }
+
+  mode = try sampled_mode(edit rates, peer, size, first_allowance)
+  spec first = rates.messages_of(peer, size)
+  var between = 0
+  for call in calls {
+    invariant rates.messages_of(peer, size) == first + between
+    invariant rates.last_sample_of(peer, size, mode) >= first > 0
+
+    match call {
+      :plan(to, bytes, allowance, may_sample) => {
+        _ = rates.plan(to, bytes, allowance, may_sample) catch _ { continue }
+        if to == peer and rates.size_class(bytes) == rates.size_class(size) { between += 1 }
+      }
+      :report(to, bytes, tried, outcome) => rates.report(to, bytes, tried, outcome) catch _ {}
+      :forget(gone) => if gone == peer { return none } else { rates.forget(gone) }
+    }
+  }
+
+  var later = copy rates
+  if sampled_mode(edit later, peer, size, last_allowance) != mode { return none }
+  Gap { mode, messages: between + 1 }
+}
+
+fn sampled_mode(edit rates: Ladder<Text>, peer: Text, size: Size, allowance: Duration) -> Int? {
+  chain = rates.plan(peer, size, allowance) catch _ { return none }
+  if chain.is_sample { chain.steps[0].mode } else { none }
+}
+
 // The claims on links all go by `size_class`, so this says what that is: two sizes share a class
 // unless a limit lies between them.
 pub proof fn only_limits_part_sizes(rates: Ladder<Text>, smaller: Size, larger: Size) {

@@ -100,6 +100,12 @@ pub fn History.record(edit self, mode: Int, outcome: Outcome, memory: Memory) {
   }
 
   claim is_mean((old self).rate(mode), outcome, @weight(mode), @rate(mode))
+  claim @losses_in_a_row == losses_after(old @losses_in_a_row, outcome)
+  claim every other in 0..@mode_count() {
+    before = (old self).mode_losses_in_a_row(other)
+    @mode_losses_in_a_row(other)
+      == if other == mode { losses_after(before, outcome) } else { before }
+  }
 
   if outcome == :lost { @losses_in_a_row += 1 } else { @losses_in_a_row = 0 }
   for at, edit entry in @entries {
@@ -144,6 +150,11 @@ pub spec fn is_counted(before: Stats, outcome: Outcome, after: Stats) -> Bool {
       after.deliveries == before.deliveries + 1 and after.success_ppm >= before.success_ppm
     :lost => after.deliveries == before.deliveries and after.success_ppm <= before.success_ppm
   }
+}
+
+// A loss lengthens a run of losses, and a delivery ends it.
+pub spec fn losses_after(before: Int, outcome: Outcome) -> Int {
+  if outcome == :lost { before + 1 } else { 0 }
 }
 
 // Whether a mode's evidence lost one part in `memory`, rounded up, and then gained the new attempt

@@ -63,6 +63,7 @@ pub fn Sampler.next(
     }
   }
 
+  claim if result is some(rung) { @last_turn(rung.mode) == @messages }
   claim every mode: Int {
     (result is some(rung) and rung.mode == mode) or @last_turn(mode) == (old self).last_turn(mode)
   }
