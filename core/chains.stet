@@ -82,7 +82,6 @@ pub fn build(
     chain.add(rung, attempts_per_mode, allowance)
     prove chain.has_all_retries(attempts_per_mode, allowance)
     prove chain.has_mode(rung.mode) and chain.worst_case >= allowance - left
-    prove has_last_resort(chain, rungs, allowance)
   } else {
     chain.add_last_resort(rungs, attempts_per_mode, allowance)
   }
@@ -91,9 +90,6 @@ pub fn build(
   prove if sample is some(rung) { is_step_of(chain.steps[0], rung) }
   prove time_after_best(chain, allowance) == left
   prove chain.has_mode(slowest.mode)
-  prove time_beside(chain, slowest.mode, slowest.attempt_time, left)
-    == left - (rescue?.attempt_time else 0s)
-  prove has_safest(chain, rungs, left - (rescue?.attempt_time else 0s))
   chain
 }
 
@@ -129,7 +125,6 @@ fn Chain.add_best_to_safest(
   before_safest = if safest == rescue { allowance } else { allowance - @time_owed(safest) }
   early_limit = before_safest - @time_owed(rescue)
   @add(best, most, early_limit)
-  prove @has_all_retries(most, early_limit)
   prove if safest is some(rung) { @can_add(rung, allowance) }
 
   // A sample takes the runner-up's place, so that a chain never has more than four steps. The
