@@ -68,3 +68,13 @@ test "a link's timing doesn't depend on how others are used, refused or forgotte
     busy.forget(peer)
   }
 }
+
+test "links that have all saved up a sample are parted by their coins" {
+  var rates = Ladder<Int>.new(modes), samples = 0
+  for peer in 0..1000 {
+    for _ in 0..30 { _ = rates.plan(peer, 9, 1s, may_sample: false) }
+    if rates.plan(peer, 9, 1s).is_sample { samples += 1 }
+  }
+
+  expect 450 <= samples <= 550
+}
