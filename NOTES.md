@@ -6,12 +6,14 @@ None.
 ## Rules that must always hold
 1. A chain never takes longer than my message's allowance, even if every attempt in it fails.
 2. My message gets a chain whenever one attempt in some mode would fit.
-3. Unless it's a sample, my message goes out first in the mode with the best useful throughput, of those that fit.
+3. Unless it's a sample or a head start, my message goes out first in the mode with the best useful throughput, of those that fit.
 4. On each link, no more than the share of messages that I chose are samples.
 5. A mode is never sampled if even perfect delivery wouldn't beat the current best.
-6. Only the attempts that I report are counted, each once, and only for their own peer, size and mode.
+6. Only the attempts that I report are counted, each once, and only for their own peer, size and mode. Hints and borrowing never count as attempts.
 7. Unless the link is in trouble, my messages are risked on a failing mode at most once in 200.
 8. On a link in trouble, my chain has a mode as slow as any that fits after the sample, if any, and one attempt in the best.
+9. A head start always leaves my message an attempt in the best mode, within its allowance.
+10. My message gets a head start only in a mode that its link hasn't tried, and that my hint or that peer's own results favor over the best.
 
 A link is *in trouble* while its last four reported attempts, in any modes, were all lost. A mode is *failing* on a link while its own last three there were. A message is *risked* on a sample's mode if the allowance can't hold both the sample and one attempt in the best mode that fits.
 
@@ -21,6 +23,8 @@ A link is *in trouble* while its last four reported attempts, in any modes, were
 - Modes that aren't known to deliver rank last, untried ones before those whose rate is 0 to the nearest part per million. Any other tie goes to the lower speed, and then to the earlier in the list.
 - The most reliable mode is the one with the highest success rate, or the slower of two with the same, of those that fit after one attempt in the best, without taking time that's set aside for another mode. If it's also the runner-up, no other mode takes the runner-up's step.
 - Behind a sample, the best mode is the best of the others that fit the rest of the allowance.
+- Expected rates only choose the head start. The steps behind it go by the link's own rates.
+- A size class lends its rates however old they are, and even while it's in trouble. It never lends a rate that it only expects.
 - The last resort is the mode with the lowest speed, whatever its overhead, or the higher ranked of two with the same. A chain that already has that mode gets no other.
 - The last resort only gets time that's left over, unless the link is in trouble. Then it's the slowest mode that fits after the sample, if any, and one attempt in the best, and if it's slower than those, time for one attempt in it is set aside first. If it's also the runner-up or the most reliable mode, it keeps that step, and its time is only set aside once.
 - Modes that are worth sampling take turns, starting with the quickest.
