@@ -7,7 +7,8 @@ must only panic explicitly
 
 part proofs/rungs
 
-import ./core/chains
+import ./core/chains { has_trial }
+import ./core/head_starts { Prospect }
 import ./core/history { History, is_counted, is_faded, is_mean, losses_after, perfect }
 import ./core/modes { attempt_picoseconds, fits }
 import ./core/ranking { Rung, best_that_fits, is_ranked, rank }
@@ -62,6 +63,8 @@ pub type Ladder<Peer: Key + Copy + Owned> {
   pub readonly modes: List<Mode>,
   pub readonly options: Options,
   peers: Map<Peer, Map<Int, Link>>,
+  // The speed of the hinted mode, for each peer that has a hint.
+  hints: Map<Peer, BitsPerSecond>,
   // This includes those that have been forgotten, so that no two links get the same number.
   links_made: Int = 0,
 }
@@ -84,14 +87,14 @@ pub fn Ladder.new(modes: [Mode], take options: Options = Options {}) -> Ladder<P
   }
 
   if modes.is_empty() { fail :no_modes }
-  Ladder { modes: copy modes, options, peers: Map() }
+  Ladder { modes: copy modes, options, peers: Map(), hints: Map() }
 }
 
 // Returns the chain for sending `size` bytes to the peer within the allowance. Call it once for
 // each message, since that's how samples are shared out. It counts no attempts.
 //
 // A sample can take time that the best mode needed, so pass `may_sample: false` for a message that
-// is too important for that.
+// is too important for that. It then gets no head start either.
 pub fn Ladder.plan(
   edit self,
   peer: Peer,
@@ -124,16 +127,16 @@ pub fn Ladder.plan(
       and every step in result.steps { step.attempts <= @options.attempts_per_mode }
   }
 
-  // Apart from a sample, a mode only goes short of attempts if there's no time left for another.
+  // Apart from a trial, a mode only goes short of attempts if there's no time left for another.
   claim if succeeds {
     every at, step in result.steps {
-      (result.is_sample and at == 0)
+      (has_trial(result) and at == 0)
         or step.attempts == @options.attempts_per_mode
         or step.attempt_time > allowance - result.worst_case
     }
   }
 
-  claim if succeeds and not result.is_sample {
+  claim if succeeds and not has_trial(result) {
     every other, mode in @modes {
       if fits(mode, size, allowance) {
         (old self).is_as_good(peer, size, result.steps[0].mode, other)
@@ -141,9 +144,9 @@ pub fn Ladder.plan(
     }
   }
 
-  // A sample is never of the best mode, and every other chain starts in it.
+  // A sample or a head start is never in the best mode, and every other chain starts in it.
   claim if succeeds {
-    result.is_sample != (old self).is_best(peer, size, allowance, result.steps[0].mode)
+    has_trial(result) != (old self).is_best(peer, size, allowance, result.steps[0].mode)
   }
 
   claim if succeeds and result.is_sample {
@@ -183,8 +186,8 @@ pub fn Ladder.plan(
   }
 
   claim if succeeds { (old self).has_last_resort(size, allowance, result) }
-  claim if succeeds and result.is_sample {
-    (old self).has_best_behind_sample(peer, size, allowance, result)
+  claim if succeeds and has_trial(result) {
+    (old self).has_best_behind_trial(peer, size, allowance, result)
   }
 
   claim every any_peer: Peer, any_size: Size, mode: Int {
@@ -231,21 +234,24 @@ pub fn Ladder.plan(
   rungs = @rungs(peer, size)
   if not rungs.any(rung => rung.fits(allowance)) { fail :no_mode_fits }
 
+  favorite = if may_sample { @favorite(peer, rungs, allowance) } else { none }
   edit link = @use_link(peer, size)
   is_in_trouble = link.history.is_in_trouble()
+  head_start = if is_in_trouble { none } else { favorite }
 
   // These steps tie the sampler to the ladder's claims, which otherwise take a very long search.
   prove identical(link.sampler, (old self).sampler_of(peer, size))
   prove link.sampler.credit == (old self).credit_of(peer, size)
   prove link.sampler.percent == (old self).options.sample_percent
   prove is_in_trouble == (old self).is_in_trouble(peer, size)
-  sample = link.sampler.next(rungs, allowance, may_sample, is_in_trouble)
+  sample = link.sampler.next(rungs, allowance, may_sample and head_start is none, is_in_trouble)
   spec credit = link.sampler.credit
   prove @credit_of(peer, size) == credit
   proof first_rung_is_best(old self, peer, size, rungs, allowance)
   proof hopeful_has_a_rung(old self, peer, size, rungs, allowance)
   proof if sample is some(rung) { sample_could_win(old self, peer, size, rungs, rung) }
-  chain = chains.build(rungs, sample, allowance, @options.attempts_per_mode, is_in_trouble)
+  chain =
+    chains.build(rungs, sample, head_start, allowance, @options.attempts_per_mode, is_in_trouble)
   proof fallback_holds_for_modes(old self, peer, size, rungs, allowance, chain)
   chain
 }
@@ -310,6 +316,13 @@ pub fn Ladder.report(edit self, peer: Peer, size: Size, mode: Int, outcome: Outc
   link.history.record(mode, outcome, @options.memory)
 }
 
+// Says that the peer should manage this mode, and any that's no faster, at every size. It lasts
+// until another hint replaces it, or the peer is forgotten.
+pub fn Ladder.hint(edit self, peer: Peer, mode: Int) fails Problem {
+  if not (0 <= mode < @modes.size) { fail :unknown_mode(mode) }
+  @hints[peer] = @modes[mode].bits_per_second
+}
+
 // Drops all that's known of a peer. Nothing else does, so call this when one goes away.
 pub fn Ladder.forget(edit self, peer: Peer) {
   claim every size: Size, mode: Int { @stats_of(peer, size, mode) == Stats {} }
@@ -323,6 +336,7 @@ pub fn Ladder.forget(edit self, peer: Peer) {
   }
 
   @peers.swap_remove(peer)
+  @hints.swap_remove(peer)
 }
 
 // Returns what's known of a mode, for this peer and messages of about this size.
@@ -364,6 +378,28 @@ fn Ladder.rungs(self, peer: Peer, size: Size) -> List<Rung> {
 
   link = @link(peer, size) else return rank(@modes, History.new(@modes.size), size)
   rank(@modes, link.history, size)
+}
+
+// Returns the mode that gets a head start, if the message and its link allow one.
+fn Ladder.favorite(self, peer: Peer, rungs: [Rung], allowance: Duration) -> Rung? {
+  if not @hints.has(peer) { return none }
+  head_starts.choose(@prospects(peer, rungs), allowance)
+}
+
+// Gives each rung its expected rate.
+fn Ladder.prospects(self, peer: Peer, rungs: [Rung]) -> List<Prospect> {
+  hint = @hints.get(peer)
+  rungs.map(rung => {
+    expected_ppm = if rung.is_tried() {
+      rung.stats.success_ppm
+    } else if hint is some(speed) and rung.bits_per_second <= speed {
+      perfect
+    } else {
+      0
+    }
+
+    Prospect { rung, expected_ppm }
+  })
 }
 
 // Returns a link, after making it if this is its first use.
@@ -580,7 +616,7 @@ spec fn Ladder.has_last_resort(self, size: Size, allowance: Duration, chain: Cha
 }
 
 // Whether the second step is the best of the other modes that fit after the first, if any do.
-spec fn Ladder.has_best_behind_sample(
+spec fn Ladder.has_best_behind_trial(
   self,
   peer: Peer,
   size: Size,

@@ -12,23 +12,35 @@ pub data Step { mode: Int, attempts: Attempts, attempt_time: Duration }
 pub type Chain {
   pub readonly steps: List<Step> = [],
   pub readonly worst_case: Duration = 0s,
-  // Whether the first step is a single attempt that tries out a mode other than the best.
+  // Whether the first step is a single attempt that tries out a mode other than the best, and comes
+  // out of the link's share of samples.
   pub readonly is_sample: Bool = false,
+  // Whether the first step is a single attempt in an untried mode, which a hint or a borrowed rate
+  // favors over the best.
+  pub readonly is_head_start: Bool = false,
 }
+  claim not (@is_sample and @is_head_start)
   claim @worst_case >= 0s
   claim @steps.all_distinct(step => step.mode)
   claim @worst_case.micros() == @steps.sum(step => step.attempts * step.attempt_time.micros())
+
+// A trial is a sample or a head start. The rest of a chain is the same behind either.
+pub fn has_trial(chain: Chain) -> Bool { chain.is_sample or chain.is_head_start }
 
 // The rungs come best first. The chain is empty if none of them fits.
 pub fn build(
   rungs: [Rung],
   sample: Rung?,
+  head_start: Rung?,
   allowance: Duration,
   attempts_per_mode: Attempts,
   is_in_trouble: Bool,
 ) -> Chain {
   proved require rungs.all_distinct(rung => rung.mode)
-  proved require if sample is some(rung) { rungs.has(rung) and rung.fits(allowance) }
+  proved require sample is none or head_start is none
+  proved require if (sample else head_start) is some(rung) {
+    rungs.has(rung) and rung.fits(allowance)
+  }
 
   claim result.steps.is_empty() or result.worst_case <= allowance
   claim every step in result.steps {
@@ -45,38 +57,40 @@ pub fn build(
     has_safest(result, rungs, time_after_best(result, allowance))
   }
 
-  claim if is_ranked(rungs) and result.is_sample {
-    has_best_behind_sample(result, rungs, allowance)
+  claim if is_ranked(rungs) and has_trial(result) {
+    has_best_behind_trial(result, rungs, allowance)
   }
 
   claim result.is_sample == (sample is not none)
-  claim if sample is some(rung) {
+  claim result.is_head_start == (head_start is not none)
+  claim if (sample else head_start) is some(rung) {
     result.steps.first() is some(step) and is_step_of(step, rung) and step.attempts == 1
   } else if best_that_fits(rungs, allowance) is some(rung) {
     result.steps.first() is some(step) and is_step_of(step, rung)
   }
 
-  var chain = Chain { is_sample: sample is not none }
-  if sample is some(rung) { chain.add(rung, 1, allowance) }
+  var chain = Chain { is_sample: sample is not none, is_head_start: head_start is not none }
+  trial = sample else head_start
+  if trial is some(rung) { chain.add(rung, 1, allowance) }
   unused = rungs.filter(rung => not chain.has_mode(rung.mode))
   best = best_that_fits(unused, allowance - chain.worst_case) else return chain
 
-  prove if sample is none { unused == rungs }
+  prove if trial is none { unused == rungs }
 
   spec lead = chain.steps.size
   spec left = allowance - chain.worst_case - (best.attempt_time else 0s)
   rescue = if is_in_trouble {
-    slowest_after(sample, best, unused, allowance - chain.worst_case)
+    slowest_after(trial, best, unused, allowance - chain.worst_case)
   } else {
     none
   }
 
-  spec first = sample else best
+  spec first = trial else best
   spec slowest = rescue else if first.bits_per_second < best.bits_per_second { first } else { best }
   prove rungs.has(slowest) and if is_in_trouble { is_as_slow_as_any(slowest, rungs, left) }
 
   chain.add_best_to_safest(best, rescue, unused, attempts_per_mode, allowance)
-  prove if sample is some(rung) { chain.has_mode(rung.mode) }
+  prove if trial is some(rung) { chain.has_mode(rung.mode) }
   prove has_safest(chain, rungs, left - (rescue?.attempt_time else 0s))
   if rescue is some(rung) {
     chain.add(rung, attempts_per_mode, allowance)
@@ -87,7 +101,7 @@ pub fn build(
   }
 
   prove chain.steps.size > lead and is_step_of(chain.steps[lead], best)
-  prove if sample is some(rung) { is_step_of(chain.steps[0], rung) }
+  prove if trial is some(rung) { is_step_of(chain.steps[0], rung) }
   prove time_after_best(chain, allowance) == left
   prove chain.has_mode(slowest.mode)
   chain
@@ -105,7 +119,7 @@ fn Chain.add_best_to_safest(
 ) {
   proved require unused.all_distinct(rung => rung.mode), unused.has(best)
   proved require every rung in unused { not @has_mode(rung.mode) }
-  proved require @has_room(best, allowance), @steps.size == if @is_sample { 1 } else { 0 }
+  proved require @has_room(best, allowance), @steps.size == if has_trial(self) { 1 } else { 0 }
   proved require if rescue is some(rung) {
     unused.has(rung) and fits_after(best, rung, allowance - @worst_case)
   }
@@ -127,11 +141,11 @@ fn Chain.add_best_to_safest(
   @add(best, most, early_limit)
   prove if safest is some(rung) { @can_add(rung, allowance) }
 
-  // A sample takes the runner-up's place, so that a chain never has more than four steps. The
+  // A trial takes the runner-up's place, so that a chain never has more than four steps. The
   // safest mode or the rescue may be the runner-up, and then a worse one shouldn't go before it.
   runner_up =
     unused.first_where(rung => rung == safest or rung == rescue or @can_add(rung, early_limit))
-  if not @is_sample and runner_up is some(rung) and rung != safest {
+  if not has_trial(self) and runner_up is some(rung) and rung != safest {
     @add(rung, most, @limit_for(rung, rescue, before_safest))
   }
 
@@ -152,10 +166,10 @@ fn Chain.add_last_resort(edit self, rungs: [Rung], most: Attempts, allowance: Du
 }
 
 // Returns the slowest mode that fits after one attempt in the best, if it's slower than both that
-// and the sample.
-fn slowest_after(sample: Rung?, best: Rung, rungs: [Rung], time: Duration) -> Rung? {
+// and the trial.
+fn slowest_after(trial: Rung?, best: Rung, rungs: [Rung], time: Duration) -> Rung? {
   left = time - try best.attempt_time
-  speed = min(best.bits_per_second, (sample else best).bits_per_second)
+  speed = min(best.bits_per_second, (trial else best).bits_per_second)
   slower = rungs.filter(rung => rung.bits_per_second < speed and rung.fits(left))
   slower.min_by(rung => rung.bits_per_second)
 }
@@ -206,7 +220,7 @@ fn Chain.limit_for(self, rung: Rung, rescue: Rung?, limit: Duration) -> Duration
 // Adds as many attempts as end within the limit, up to the most. A mode gets only one step.
 fn Chain.add(edit self, rung: Rung, most: Attempts, limit: Duration) {
   claim @worst_case <= max(old @worst_case, limit)
-  claim @is_sample == old @is_sample
+  claim @is_sample == old @is_sample and @is_head_start == old @is_head_start
   claim (old @steps).is_prefix_of(@steps)
   claim every mode: Int {
     if (old self).has_mode(mode) { @has_mode(mode) }
@@ -240,6 +254,7 @@ spec fn fits_after(best: Rung, other: Rung, time: Duration) -> Bool {
 // Whether steps were only added at the end, from these rungs and within these limits.
 spec fn Chain.extends(self, before: Chain, rungs: [Rung], most: Int, limit: Duration) -> Bool {
   @is_sample == before.is_sample
+    and @is_head_start == before.is_head_start
     and @worst_case <= max(before.worst_case, limit)
     and before.steps.is_prefix_of(@steps)
     and (every mode: Int {
@@ -250,10 +265,12 @@ spec fn Chain.extends(self, before: Chain, rungs: [Rung], most: Int, limit: Dura
     }
 }
 
-// Whether each step but a sample has the most attempts, or else another would end past the limit.
+// Whether each step but a trial has the most attempts, or else another would end past the limit.
 spec fn Chain.has_all_retries(self, most: Int, limit: Duration) -> Bool {
   every at, step in @steps {
-    (@is_sample and at == 0) or step.attempts == most or step.attempt_time > limit - @worst_case
+    (has_trial(self) and at == 0)
+      or step.attempts == most
+      or step.attempt_time > limit - @worst_case
   }
 }
 
@@ -268,11 +285,11 @@ pub spec fn has_last_resort(chain: Chain, rungs: [Rung], limit: Duration) -> Boo
   }
 }
 
-// What's left of the allowance after the sample, if there is one, and one attempt in the next step.
+// What's left of the allowance after the trial, if there is one, and one attempt in the next step.
 pub spec fn time_after_best(chain: Chain, allowance: Duration) -> Duration {
   first = chain.steps.get(0)?.attempt_time else 0s
   second = chain.steps.get(1)?.attempt_time else 0s
-  if chain.is_sample { allowance - first - second } else { allowance - first }
+  if has_trial(chain) { allowance - first - second } else { allowance - first }
 }
 
 // Whether the chain has a mode that's as reliable as any rung that fits this time.
@@ -303,7 +320,7 @@ pub spec fn is_as_slow_as_any(rung: Rung, rungs: [Rung], time: Duration) -> Bool
 }
 
 // What an attempt in this mode leaves of `time_after_best`, which has already allowed for the
-// sample and the best.
+// trial and the best.
 pub spec fn time_beside(
   chain: Chain,
   mode: Int,
@@ -311,12 +328,12 @@ pub spec fn time_beside(
   time: Duration,
 ) -> Duration {
   is_allowed_for =
-    chain.steps.get(0)?.mode == mode or (chain.is_sample and chain.steps.get(1)?.mode == mode)
+    chain.steps.get(0)?.mode == mode or (has_trial(chain) and chain.steps.get(1)?.mode == mode)
   if is_allowed_for { time } else { time - (attempt_time else 0s) }
 }
 
 // Whether the second step is the best of the other rungs that fit after the first, if any do.
-pub spec fn has_best_behind_sample(chain: Chain, rungs: [Rung], allowance: Duration) -> Bool {
+pub spec fn has_best_behind_trial(chain: Chain, rungs: [Rung], allowance: Duration) -> Bool {
   chain.steps.size > 0 and every other in rungs {
     if other.mode != chain.steps[0].mode and other.fits(allowance - chain.steps[0].attempt_time) {
       chain.steps.size > 1 and any rung in rungs {

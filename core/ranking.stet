@@ -69,7 +69,9 @@ pub fn Rung.outperforms(self, other: Rung) -> Bool {
 
 pub fn Rung.fits(self, time: Duration) -> Bool { @attempt_time is some(needed) and needed <= time }
 
-fn Rung.is_dead(self) -> Bool { @stats.attempts > 0 and @stats.success_ppm == 0 }
+pub fn Rung.is_tried(self) -> Bool { @stats.attempts > 0 }
+
+fn Rung.is_dead(self) -> Bool { @is_tried() and @stats.success_ppm == 0 }
 
 pub spec fn is_ranked(rungs: [Rung]) -> Bool {
   (every rung in rungs { is_timed(rung) }) and every i in 0..rungs.size {

@@ -77,7 +77,7 @@ proof fn fallback_holds_for_modes<Peer: Key + Copy + Owned>(
   }
 
   require chains.has_last_resort(chain, rungs, allowance)
-  require if chain.is_sample { chains.has_best_behind_sample(chain, rungs, allowance) }
+  require if has_trial(chain) { chains.has_best_behind_trial(chain, rungs, allowance) }
 
   claim ladder.has_last_resort(size, allowance, chain)
   claim if chains.has_safest(chain, rungs, left) { ladder.has_safest(peer, size, left, chain) }
@@ -85,7 +85,7 @@ proof fn fallback_holds_for_modes<Peer: Key + Copy + Owned>(
     ladder.has_slowest_then_safest(peer, size, left, chain)
   }
 
-  claim if chain.is_sample { ladder.has_best_behind_sample(peer, size, allowance, chain) }
+  claim if has_trial(chain) { ladder.has_best_behind_trial(peer, size, allowance, chain) }
 
   prove every time: Duration {
     if chains.has_safest(chain, rungs, time) { ladder.has_safest(peer, size, time, chain) }

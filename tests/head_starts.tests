@@ -1,0 +1,162 @@
+// Gives links head starts, using only the public interface.
+
+import ladder { Chain, Ladder, Mode, Options }
+
+// An attempt to send 9 bytes takes 9 ms, 3 ms and 2 ms.
+const modes: List<Mode> = [8000, 24_000, 36_000].map(speed => Mode { bits_per_second: speed })
+
+// Each step is a mode and its attempts. A head start has its mode, and then the steps behind it.
+type Outline = ordinary(List<(Int, Int)>) | head_start(Int, List<(Int, Int)>) | sample(Int)
+
+const plain: Outline = :ordinary([(0, 2), (1, 2)])
+
+fn outline(chain: Chain) -> Outline {
+  steps = chain.steps.map(step => (step.mode, Int(step.attempts)))
+  if not chain.is_sample and not chain.is_head_start { return :ordinary(steps) }
+  expect chain.is_sample != chain.is_head_start and steps[0].1 == 1
+  if chain.is_sample { :sample(steps[0].0) } else { :head_start(steps[0].0, steps[1..]) }
+}
+
+fn unsampled(listed: [Mode] = modes) -> Ladder<Text> {
+  Ladder<Text>.new(listed, Options { sample_percent: 0 })
+}
+
+// Plans a message for the buoy.
+fn plan(edit rates: Ladder<Text>, allowance: Duration = 100ms, size: Size = 9) -> Outline {
+  outline(rates.plan("buoy", size, allowance))
+}
+
+test "a hint gives a head start at any size, if there's also time for the best mode" {
+  var rates = unsampled()
+  rates.hint("buoy", 2)
+  for _ in 0..2 { expect plan(edit rates) == :head_start(2, [(0, 2)]) }
+  expect plan(edit rates, 11ms) == :head_start(2, [(0, 1)])
+  expect plan(edit rates, 11ms - 1us) == :ordinary([(0, 1)])
+  expect plan(edit rates, 10ms) == :ordinary([(0, 1)])
+  expect plan(edit rates, 8ms) == :head_start(2, [(1, 2)])
+  expect plan(edit rates, 4ms) == :ordinary([(1, 1)])
+  expect plan(edit rates, 1ms) fails :no_mode_fits
+  expect plan(edit rates, 1000ms, size: 90) == :head_start(2, [(0, 2)])
+  expect outline(rates.plan("buoy", 9, 100ms, may_sample: false)) == plain
+  expect outline(rates.plan("mast", 9, 100ms)) == plain
+
+  expect rates.ranking("buoy", 9) == [0, 1, 2]
+  stats = rates.stats("buoy", 9, each(0..3))
+  expect stats.attempts == 0 and stats.success_rate() is none
+}
+
+test "a delivery in the hinted mode ends its head start" {
+  var rates = unsampled()
+  rates.hint("buoy", 2)
+  rates.report("buoy", 9, 2, :delivered)
+  expect plan(edit rates) == :ordinary([(2, 2), (0, 2)])
+}
+
+test "each loss moves the head start down a mode, and hinting again doesn't bring it back" {
+  var rates = unsampled()
+  rates.hint("buoy", 2)
+  rates.report("buoy", 9, 2, :lost)
+  expect plan(edit rates) == :head_start(1, [(0, 2)])
+  rates.hint("buoy", 2)
+  expect plan(edit rates) == :head_start(1, [(0, 2)])
+  expect plan(edit rates, 11ms) == :ordinary([(0, 1), (2, 1)])
+  rates.report("buoy", 9, 1, :lost)
+  expect plan(edit rates) == plain
+}
+
+test "a hint lasts until a known mode replaces it, or its own peer is forgotten" {
+  var rates = unsampled()
+  rates.hint("buoy", 2)
+  rates.hint("buoy", 1)
+  rates.hint("mast", 2)
+  expect plan(edit rates) == :head_start(1, [(0, 2)])
+  expect rates.hint("buoy", 3) fails :unknown_mode(3)
+  expect rates.hint("buoy", -1) fails :unknown_mode(-1)
+  expect plan(edit rates) == :head_start(1, [(0, 2)])
+  rates.forget("buoy")
+  expect plan(edit rates) == plain
+  expect outline(rates.plan("mast", 9, 100ms)) == :head_start(2, [(0, 2)])
+}
+
+test "a link in trouble gets no head start" {
+  var rates = unsampled()
+  rates.hint("buoy", 2)
+  for _ in 0..3 { rates.report("buoy", 9, 0, :lost) }
+  expect plan(edit rates) == :head_start(2, [(1, 2), (0, 2)])
+  rates.report("buoy", 9, 0, :lost)
+  expect plan(edit rates) == :ordinary([(1, 2), (2, 2), (0, 2)])
+  rates.report("buoy", 9, 0, :delivered)
+  expect plan(edit rates) == :head_start(2, [(0, 2)])
+}
+
+test "a hint covers modes by speed, and a tie goes to the slower and then the earlier" {
+  // The last three all take 3 ms.
+  var rates = unsampled([modes[0], Mode { ..modes[2], overhead: 1ms }, modes[1], modes[1]])
+  rates.hint("buoy", each(1, 2, 3))
+  expect plan(edit rates) == :head_start(2, [(0, 2)])
+}
+
+test "head starts go ahead of samples, which then keep to their share" {
+  var rates = Ladder<Text>.new(modes)
+  rates.hint("buoy", 1)
+  for _ in 0..100 { expect plan(edit rates) == :head_start(1, [(0, 2)]) }
+  rates.report("buoy", 9, 1, :delivered)
+  var later = List<Outline>()
+  for _ in 0..100 { later.push(plan(edit rates)) }
+  expect later.all(chain => chain is :ordinary(_) | :sample(2))
+  expect 8 <= later.count(chain => chain == :sample(2)) <= 10
+}
+
+test "for sampling, a head start is like a message that may not be a sample" {
+  var hinted = Ladder<Text>.new(modes), unhinted = Ladder<Text>.new(modes)
+  hinted.hint("buoy", 2)
+  for _ in 0..each(1, 7, 50) {
+    expect hinted.plan("buoy", 9, 100ms).is_head_start
+    _ = unhinted.plan("buoy", 9, 100ms, may_sample: false)
+  }
+
+  hinted.hint("buoy", 0)
+  for _ in 0..100 { expect plan(edit hinted) == plan(edit unhinted) }
+}
+
+test "a hint isn't a link's first use, so it moves nobody's samples" {
+  var hinted = Ladder<Int>.new(modes), unhinted = Ladder<Int>.new(modes)
+  for peer in reverse 0..10 { hinted.hint(peer, 0) }
+  for n in 0..500 {
+    expect hinted.plan(n % 5, 9, 100ms) == unhinted.plan(n % 5, 9, 100ms)
+  }
+}
+
+data Totals { time: Duration = 0s, head_starts: Int = 0, delivered: Int = 0 }
+
+// Sends ten messages by a radio with eight modes, of which only the slowest few may work.
+fn send_ten(hint: Int?, working_modes: Int) -> Totals {
+  var rates = unsampled([6, 9, 12, 18, 24, 36, 48, 54].map(megabits => Mode {
+    bits_per_second: megabits * 1_000_000,
+    overhead: 150us,
+  }))
+
+  if hint is some(mode) { rates.hint("buoy", mode) }
+  var totals = Totals {}
+  for _ in 0..10 {
+    chain = rates.plan("buoy", 1500, 20ms)
+    if chain.is_head_start { totals.head_starts += 1 }
+    for step in chain.steps.flat_map(step => List.filled(step.attempts, step)) {
+      is_delivered = step.mode < working_modes
+      rates.report("buoy", 1500, step.mode, if is_delivered { :delivered } else { :lost })
+      totals.time += step.attempt_time
+      if is_delivered {
+        totals.delivered += 1
+        break
+      }
+    }
+  }
+
+  totals
+}
+
+test "a hint speeds up a new peer's first ten messages, even if it's too hopeful" {
+  expect send_ten(none, 8) == Totals { time: 21_500us, head_starts: 0, delivered: 10 }
+  expect send_ten(7, 8) == Totals { time: 3730us, head_starts: 1, delivered: 10 }
+  expect send_ten(7, 5) == Totals { time: 12_257us, head_starts: 4, delivered: 10 }
+}
