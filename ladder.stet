@@ -37,6 +37,8 @@ pub data Options {
   memory: Memory = 50,
   // The largest size in each size class, in bytes. Larger messages share one more class.
   size_limits: List<Size> = [16, 64, 256, 1024, 4096, 16_384, 65_536],
+  // Whether a link may get head starts from the same peer's results in other size classes.
+  borrowing: Bool = false,
 }
 
 pub type Problem = no_modes | unknown_mode(Int) | no_mode_fits
@@ -62,7 +64,7 @@ fn Link.new(mode_count: Size, options: Options, number: Int) -> Link {
 pub type Ladder<Peer: Key + Copy + Owned> {
   pub readonly modes: List<Mode>,
   pub readonly options: Options,
-  peers: Map<Peer, Map<Int, Link>>,
+  peers: Map<Peer, Map<Size, Link>>,
   // The speed of the hinted mode, for each peer that has a hint.
   hints: Map<Peer, BitsPerSecond>,
   // This includes those that have been forgotten, so that no two links get the same number.
@@ -234,7 +236,7 @@ pub fn Ladder.plan(
   rungs = @rungs(peer, size)
   if not rungs.any(rung => rung.fits(allowance)) { fail :no_mode_fits }
 
-  favorite = if may_sample { @favorite(peer, rungs, allowance) } else { none }
+  favorite = if may_sample { @favorite(peer, size, rungs, allowance) } else { none }
   edit link = @use_link(peer, size)
   is_in_trouble = link.history.is_in_trouble()
   head_start = if is_in_trouble { none } else { favorite }
@@ -381,17 +383,21 @@ fn Ladder.rungs(self, peer: Peer, size: Size) -> List<Rung> {
 }
 
 // Returns the mode that gets a head start, if the message and its link allow one.
-fn Ladder.favorite(self, peer: Peer, rungs: [Rung], allowance: Duration) -> Rung? {
-  if not @hints.has(peer) { return none }
-  head_starts.choose(@prospects(peer, rungs), allowance)
+fn Ladder.favorite(self, peer: Peer, size: Size, rungs: [Rung], allowance: Duration) -> Rung? {
+  if not @options.borrowing and not @hints.has(peer) { return none }
+  head_starts.choose(@prospects(peer, size, rungs), allowance)
 }
 
 // Gives each rung its expected rate.
-fn Ladder.prospects(self, peer: Peer, rungs: [Rung]) -> List<Prospect> {
+fn Ladder.prospects(self, peer: Peer, size: Size, rungs: [Rung]) -> List<Prospect> {
+  class = @size_class(size)
+  lenders = if @options.borrowing { @peers.get(peer) } else { none }
   hint = @hints.get(peer)
   rungs.map(rung => {
     expected_ppm = if rung.is_tried() {
       rung.stats.success_ppm
+    } else if lenders is some(links) and borrowed_rate(links, class, rung.mode) is some(rate) {
+      rate
     } else if hint is some(speed) and rung.bits_per_second <= speed {
       perfect
     } else {
@@ -400,6 +406,24 @@ fn Ladder.prospects(self, peer: Peer, rungs: [Rung]) -> List<Prospect> {
 
     Prospect { rung, expected_ppm }
   })
+}
+
+// Returns a mode's rate in the nearest size class that has tried it, or the larger of two as near.
+fn borrowed_rate(links: Map<Size, Link>, class: Size, mode: Int) -> PartsPerMillion? {
+  proved require every _, link in links { 0 <= mode < link.history.mode_count() }
+
+  var nearest: (Size, PartsPerMillion)? = none
+  for lender, link in links {
+    if nearest is some((rival, _)) and not is_nearer(lender, rival, class) { continue }
+    stats = link.history.stats(mode)
+    if stats.attempts > 0 { nearest = (lender, stats.success_ppm) }
+  }
+
+  nearest?.1
+}
+
+fn is_nearer(lender: Size, rival: Size, class: Size) -> Bool {
+  ((lender - class).abs(), -lender) < ((rival - class).abs(), -rival)
 }
 
 // Returns a link, after making it if this is its first use.

@@ -39,6 +39,7 @@ test "the default options are those in the README" {
     attempts_per_mode: 2,
     memory: 50,
     size_limits: [16, 64, 256, 1024, 4096, 16_384, 65_536],
+    borrowing: false,
   }
 }
 

@@ -17,8 +17,8 @@ fn outline(chain: Chain) -> Outline {
   if chain.is_sample { :sample(steps[0].0) } else { :head_start(steps[0].0, steps[1..]) }
 }
 
-fn unsampled(listed: [Mode] = modes) -> Ladder<Text> {
-  Ladder<Text>.new(listed, Options { sample_percent: 0 })
+fn unsampled(listed: [Mode] = modes, borrowing: Bool = false) -> Ladder<Text> {
+  Ladder<Text>.new(listed, Options { sample_percent: 0, borrowing })
 }
 
 // Plans a message for the buoy.
@@ -94,6 +94,37 @@ test "a hint covers modes by speed, and a tie goes to the slower and then the ea
   var rates = unsampled([modes[0], Mode { ..modes[2], overhead: 1ms }, modes[1], modes[1]])
   rates.hint("buoy", each(1, 2, 3))
   expect plan(edit rates) == :head_start(2, [(0, 2)])
+}
+
+test "a link borrows from the nearest class, or the larger of two, before it goes by a hint" {
+  borrowing = each(true, false)
+  var rates = unsampled(borrowing: borrowing)
+  fast: Outline = :head_start(2, [(0, 2)])
+  medium: Outline = :head_start(1, [(0, 2)])
+  rates.report("buoy", 9, 2, :delivered)
+  rates.report("buoy", 9, 1, :delivered)
+  expect plan(edit rates, 200ms, size: 18) == if borrowing { fast } else { plain }
+  rates.report("buoy", 900, 2, :lost)
+  expect plan(edit rates, 200ms, size: 18) == if borrowing { fast } else { plain }
+  rates.report("buoy", 90, 2, :lost)
+  expect plan(edit rates, 200ms, size: 18) == if borrowing { medium } else { plain }
+  rates.hint("buoy", 2)
+  expect plan(edit rates, 200ms, size: 18) == if borrowing { medium } else { fast }
+
+  expect rates.ranking("buoy", 18) == [0, 1, 2]
+  stats = rates.stats("buoy", 18, each(0..3))
+  expect stats.attempts == 0 and stats.success_rate() is none
+}
+
+test "a borrowed rate has to beat what's expected of the best mode, and is only its own peer's" {
+  var rates = unsampled(borrowing: true)
+  rates.report("buoy", 9, 1, :delivered)
+  for _ in 0..3 { rates.report("buoy", 9, 1, :lost) }
+  expect rates.stats("buoy", 9, 1).success_ppm / 10_000 == 24
+  expect plan(edit rates, 200ms, size: 18) == :head_start(1, [(0, 2)])
+  expect outline(rates.plan("mast", 18, 200ms)) == plain
+  rates.report("buoy", 9, 0, :delivered)
+  expect plan(edit rates, 200ms, size: 18) == plain
 }
 
 test "head starts go ahead of samples, which then keep to their share" {
