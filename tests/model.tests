@@ -10,6 +10,9 @@ import random
 const size = 1500
 const megabits = [1, 2, 3, 4, 6, 12]
 
+// A size in each of the other classes, in the order that they're borrowed from.
+const other_sizes = [16_384, 1024, 65_536, 256, 65_537, 64, 16]
+
 fn ms(rates: Ladder<Int>, mode: Int) -> Int {
   rates.modes[mode].overhead.ms() + 8 * size * 1000 / speed(rates, mode)
 }
@@ -19,7 +22,12 @@ fn speed(rates: Ladder<Int>, mode: Int) -> Int { rates.modes[mode].bits_per_seco
 fn rate(rates: Ladder<Int>, mode: Int) -> Int { rates.stats(0, size, mode).success_ppm }
 
 // All that has happened on the link. Each message has the mode that it sampled, if any.
-data Past { attempts: List<(Int, Outcome)> = [], messages: List<Int?> = [] }
+data Past {
+  attempts: List<(Int, Outcome)> = [],
+  messages: List<Int?> = [],
+  hint: Int? = none,
+  head_starts: Int = 0,
+}
 
 fn ends_in_losses(attempts: [(Int, Outcome)], count: Size) -> Bool {
   attempts.last_items(count).count(attempt => attempt.1 == :lost) == count
@@ -58,9 +66,10 @@ fn Draft.give(edit self, rates: Ladder<Int>, mode: Int, most: Int) {
   @steps.push((mode, attempts))
 }
 
+// The trial is the mode of a sample or a head start.
 fn expected_steps(
   rates: Ladder<Int>,
-  sample: Int?,
+  trial: Int?,
   allowance_ms: Int,
   is_in_trouble: Bool,
 ) -> List<(Int, Int)> {
@@ -68,14 +77,14 @@ fn expected_steps(
   ranking = rates.ranking(0, size)
   slowest_first = ranking.sorted_by(mode => speed(rates, mode))
   var draft = Draft { ms_left: allowance_ms }
-  if sample is some(mode) { draft.give(rates, mode, 1) }
+  if trial is some(mode) { draft.give(rates, mode, 1) }
 
-  usable = ranking.filter(mode => mode != sample and ms(rates, mode) <= draft.ms_left)
+  usable = ranking.filter(mode => mode != trial and ms(rates, mode) <= draft.ms_left)
   best = usable.first() else return draft.steps
   draft.reserve(rates, best)
   if is_in_trouble
       and slowest_first.first_where(mode => ms(rates, mode) <= draft.ms_left) is some(slowest)
-      and [sample else best, best].all(mode => speed(rates, slowest) < speed(rates, mode)) {
+      and [trial else best, best].all(mode => speed(rates, slowest) < speed(rates, mode)) {
     draft.reserve(rates, slowest)
   }
 
@@ -89,7 +98,7 @@ fn expected_steps(
   draft.reserve(rates, safest)
   draft.give(rates, best, most)
   for mode in usable[1..] {
-    if sample is not none or mode == safest { break }
+    if trial is not none or mode == safest { break }
     if draft.has_room(rates, mode) {
       draft.give(rates, mode, most)
       break
@@ -124,7 +133,34 @@ fn expected_sample(rates: Ladder<Int>, past: Past, allowance_ms: Int) -> Int? {
     else hopefuls.min_by(mode => past.messages.find_last_where(other => other == mode) else 0)
 }
 
-fn random_ladder(edit rng: random.Rng) -> Ladder<Int> {
+fn expected_rate(rates: Ladder<Int>, past: Past, mode: Int) -> Int {
+  if past.attempts.any(attempt => attempt.0 == mode) { return rate(rates, mode) }
+  for other_size in other_sizes {
+    stats = rates.stats(0, other_size, mode)
+    if rates.options.borrowing and stats.attempts > 0 { return stats.success_ppm }
+  }
+
+  if past.hint is some(hint) and speed(rates, mode) <= speed(rates, hint) { 1_000_000 } else { 0 }
+}
+
+fn expected_head_start(rates: Ladder<Int>, past: Past, allowance_ms: Int) -> Int? {
+  if past.is_in_trouble() { return none }
+  throughputs = List.filled_by(rates.modes.size, mode => {
+    F64(expected_rate(rates, past, mode)) / F64(ms(rates, mode))
+  })
+
+  ranking = rates.ranking(0, size)
+  best = try ranking.first_where(mode => ms(rates, mode) <= allowance_ms)
+  qualified = ranking.filter(mode => {
+    past.attempts.all(attempt => attempt.0 != mode)
+      and throughputs[mode] > throughputs[best]
+      and ms(rates, mode) + ms(rates, best) <= allowance_ms
+  })
+
+  qualified.min_by(mode => (-throughputs[mode], speed(rates, mode), mode))
+}
+
+fn random_ladder(edit rng: random.Rng, borrowing: Bool) -> Ladder<Int> {
   var modes = List<Mode>()
   for _ in 0..=rng.below(8) {
     modes.push(Mode {
@@ -137,14 +173,36 @@ fn random_ladder(edit rng: random.Rng) -> Ladder<Int> {
     sample_percent: 25 * rng.below(5),
     attempts_per_mode: [1, 2, 3, 4, 7, Int.max_value()][rng.below(6)],
     memory: 1 + rng.below(12),
+    borrowing,
   })
 }
 
-// Plans some messages on a random link, and returns how many of them were samples.
-fn compare_with_model(seed: Int, messages: Int = 100) -> Int {
+// Tells the ladder something that isn't an attempt on the link.
+fn add_outside_news(edit rates: Ladder<Int>, edit past: Past, edit rng: random.Rng) {
+  peer = if rng.chance(0.8) { 0 } else { 1 }
+  mode = rng.below(rates.modes.size)
+  other_size = other_sizes[rng.below(other_sizes.size)]
+  match rng.below(8) {
+    0 => {
+      rates.hint(peer, mode)
+      if peer == 0 { past.hint = mode }
+    }
+    1 => _ = rates.plan(peer, other_size, 1s)
+    else => rates.report(peer, other_size, mode, if rng.chance(0.6) { :delivered } else { :lost })
+  }
+}
+
+// Plans some messages on a random link, with this many pieces of outside news before each.
+fn compare_with_model(
+  seed: Int,
+  messages: Int = 100,
+  news: Int = 0,
+  borrowing: Bool = false,
+) -> Past {
   var rng = random.new(seed)
-  var rates = random_ladder(edit rng), past = Past {}
+  var rates = random_ladder(edit rng, borrowing), past = Past {}
   for _ in 0..messages {
+    for _ in 0..news { add_outside_news(edit rates, edit past, edit rng) }
     allowance_ms = rng.below(if rng.chance(0.5) { 25 } else { 120 })
     may_sample = rng.chance(0.7)
     if rates.ranking(0, size).all(mode => ms(rates, mode) > allowance_ms) {
@@ -154,12 +212,15 @@ fn compare_with_model(seed: Int, messages: Int = 100) -> Int {
 
     chain = rates.plan(0, size, allowance_ms * 1ms, may_sample)
     sample = if chain.is_sample { expected_sample(rates, past, allowance_ms) } else { none }
-    expect chain.is_sample == (may_sample and sample is not none)
+    head_start = if may_sample { expected_head_start(rates, past, allowance_ms) } else { none }
+    expect chain.is_head_start == (head_start is not none)
+    expect chain.is_sample == (may_sample and head_start is none and sample is not none)
+    trial = head_start else sample
     steps = chain.steps.map(step => (step.mode, Int(step.attempts)))
-    expect steps == expected_steps(rates, sample, allowance_ms, past.is_in_trouble())
+    expect steps == expected_steps(rates, trial, allowance_ms, past.is_in_trouble())
 
     // Trouble never changes the first mode, or a chain that has time to spare for any mode.
-    untroubled = expected_steps(rates, sample, allowance_ms, false)
+    untroubled = expected_steps(rates, trial, allowance_ms, false)
     spare_ms = allowance_ms - untroubled.sum(step => step.1 * ms(rates, step.0))
     expect steps[0].0 == untroubled[0].0
     if rates.ranking(0, size).all(mode => ms(rates, mode) <= spare_ms) {
@@ -167,6 +228,7 @@ fn compare_with_model(seed: Int, messages: Int = 100) -> Int {
     }
 
     past.messages.push(sample)
+    if chain.is_head_start { past.head_starts += 1 }
 
     // A report needn't match the chain, which lets the rates fall in any order.
     reported = rng.below(rates.modes.size)
@@ -175,17 +237,35 @@ fn compare_with_model(seed: Int, messages: Int = 100) -> Int {
     past.attempts.push((reported, outcome))
   }
 
-  past.messages.count(sample => sample is not none)
+  past
 }
 
 test "chains agree with the model on any link" (seed: Int) { _ = compare_with_model(seed) }
 
 test "chains agree with the model on a fixed set of links, which give many samples" {
   var samples = 0
-  for seed in 0..200 { samples += compare_with_model(seed) }
+  for seed in 0..200 {
+    samples += compare_with_model(seed).messages.count(sample => sample is not none)
+  }
+
   expect samples > 1000
 }
 
 test "chains agree with the model on links that outlast a failing mode's wait" {
   _ = compare_with_model(each(0..20), messages: 1000)
+}
+
+test "chains agree with the model on young links with hints, which give many head starts" {
+  borrowing = each(true, false)
+  var head_starts = 0
+  for seed in 0..500 {
+    head_starts += compare_with_model(
+      seed,
+      12,
+      news: 1 + seed % 20,
+      borrowing: borrowing,
+    ).head_starts
+  }
+
+  expect head_starts > 500
 }
