@@ -236,7 +236,12 @@ pub fn Ladder.plan(
   rungs = @rungs(peer, size)
   if not rungs.any(rung => rung.fits(allowance)) { fail :no_mode_fits }
 
-  favorite = if may_sample { @favorite(peer, size, rungs, allowance) } else { none }
+  favorite = if may_sample and (@options.borrowing or @hints.has(peer)) {
+    @favorite(peer, size, rungs, allowance)
+  } else {
+    none
+  }
+
   edit link = @use_link(peer, size)
   is_in_trouble = link.history.is_in_trouble()
   head_start = if is_in_trouble { none } else { favorite }
@@ -372,6 +377,8 @@ pub fn Ladder.ranking(self, peer: Peer, size: Size) -> List<Int> {
 
 // Sizes with the same class share their success rates.
 pub fn Ladder.size_class(self, size: Size) -> Int {
+  claim 0 <= result <= @options.size_limits.size
+
   @options.size_limits.count(limit => size > limit)
 }
 
@@ -384,14 +391,13 @@ fn Ladder.rungs(self, peer: Peer, size: Size) -> List<Rung> {
 
 // Returns the mode that gets a head start, if the message and its link allow one.
 fn Ladder.favorite(self, peer: Peer, size: Size, rungs: [Rung], allowance: Duration) -> Rung? {
-  if not @options.borrowing and not @hints.has(peer) { return none }
   head_starts.choose(@prospects(peer, size, rungs), allowance)
 }
 
 // Gives each rung its expected rate.
 fn Ladder.prospects(self, peer: Peer, size: Size, rungs: [Rung]) -> List<Prospect> {
   class = @size_class(size)
-  lenders = if @options.borrowing { @peers.get(peer) } else { none }
+  lenders: read Map<Size, Link>? = if @options.borrowing { @peers.get(peer) } else { none }
   hint = @hints.get(peer)
   rungs.map(rung => {
     expected_ppm = if rung.is_tried() {

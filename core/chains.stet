@@ -72,10 +72,13 @@ pub fn build(
   var chain = Chain { is_sample: sample is not none, is_head_start: head_start is not none }
   trial = sample else head_start
   if trial is some(rung) { chain.add(rung, 1, allowance) }
-  unused = rungs.filter(rung => not chain.has_mode(rung.mode))
-  best = best_that_fits(unused, allowance - chain.worst_case) else return chain
+  unused: [Rung] = if trial is none {
+    rungs
+  } else {
+    rungs.filter(rung => not chain.has_mode(rung.mode))
+  }
 
-  prove if trial is none { unused == rungs }
+  best = best_that_fits(unused, allowance - chain.worst_case) else return chain
 
   spec lead = chain.steps.size
   spec left = allowance - chain.worst_case - (best.attempt_time else 0s)
