@@ -82,6 +82,7 @@ pub type Ladder<Peer: Key + Copy + Owned> {
 pub fn Ladder.new(modes: [Mode], take options: Options = Options {}) -> Ladder<Peer> fails Problem {
   claim fails == modes.is_empty()
   claim if succeeds { result.modes == modes and result.options == old options }
+  claim if succeeds { result.hints.is_empty() }
   claim if succeeds {
     every peer: Peer, size: Size, mode: Int {
       result.stats_of(peer, size, mode) == Stats {} and result.credit_of(peer, size) == 0
@@ -162,6 +163,27 @@ pub fn Ladder.plan(
       or not (old self).is_gamble(peer, size, allowance, result.steps[0].mode)
   }
 
+  claim if succeeds {
+    result.is_head_start
+      == (may_sample
+        and not (old self).is_in_trouble(peer, size)
+        and (old self).has_favorite(peer, size, allowance))
+  }
+
+  claim if succeeds and result.is_head_start {
+    result.steps[0].attempts == 1
+      and (old self).is_favorite(peer, size, allowance, result.steps[0].mode)
+  }
+
+  // A head start never costs a message its attempt in the best mode, and is never a blind guess.
+  claim if succeeds and result.is_head_start {
+    result.steps.size > 1 and (old self).is_best(peer, size, allowance, result.steps[1].mode)
+  }
+
+  claim if succeeds and result.is_head_start {
+    (old self).is_vouched_for(peer, result.steps[0].mode)
+  }
+
   // Any sample starts its own mode's wait. The others keep their places in line.
   claim if succeeds {
     every mode: Int {
@@ -207,7 +229,8 @@ pub fn Ladder.plan(
       <= (old self).credit_of(peer, size) + @options.sample_percent
   }
 
-  // Sampling never stops: each message earns its credit, and a sample that's due is taken.
+  // Sampling never stops: each message earns its credit, and a sample that's due is taken, unless
+  // a head start goes ahead of it.
   claim if succeeds {
     cost = if result.is_sample { 100 } else { 0 }
     @credit_of(peer, size)
@@ -219,7 +242,7 @@ pub fn Ladder.plan(
   }
 
   claim if succeeds and may_sample and (old self).is_sample_due(peer, size) {
-    result.is_sample or not (old self).has_hopeful(peer, size, allowance)
+    has_trial(result) or not (old self).has_hopeful(peer, size, allowance)
   }
 
   claim every other_peer: Peer, other_size: Size {
@@ -228,6 +251,7 @@ pub fn Ladder.plan(
   }
 
   // Nothing else changes either, such as how far the old results have faded.
+  claim identical(@hints, old @hints)
   claim @keeps_other_links(old self, peer, size)
   claim if (old self).link(peer, size) is some(before) {
     @link(peer, size) is some(after) and after.history == before.history
@@ -255,6 +279,7 @@ pub fn Ladder.plan(
   spec credit = link.sampler.credit
   prove @credit_of(peer, size) == credit
   proof first_rung_is_best(old self, peer, size, rungs, allowance)
+  proof favorite_needs_a_source(old self, peer, size, allowance)
   proof hopeful_has_a_rung(old self, peer, size, rungs, allowance)
   proof if sample is some(rung) { sample_could_win(old self, peer, size, rungs, rung) }
   chain =
@@ -318,6 +343,8 @@ pub fn Ladder.report(edit self, peer: Peer, size: Size, mode: Int, outcome: Outc
     @link(peer, size) is some(after) and identical(after.sampler, before.sampler)
   }
 
+  claim identical(@hints, old @hints)
+
   if not (0 <= mode < @modes.size) { fail :unknown_mode(mode) }
   edit link = @use_link(peer, size)
   link.history.record(mode, outcome, @options.memory)
@@ -326,6 +353,17 @@ pub fn Ladder.report(edit self, peer: Peer, size: Size, mode: Int, outcome: Outc
 // Says that the peer should manage this mode, and any that's no faster, at every size. It lasts
 // until another hint replaces it, or the peer is forgotten.
 pub fn Ladder.hint(edit self, peer: Peer, mode: Int) fails Problem {
+  claim fails == not (0 <= mode < @modes.size)
+  claim if fails { fails :unknown_mode(named) and named == mode }
+  claim if fails { identical(self, old self) }
+  claim if succeeds { @hints.get(peer) == @modes[mode].bits_per_second }
+  claim every other: Peer {
+    other == peer or @hints.get(other) == (old @hints).get(other)
+  }
+
+  // A hint counts no attempt, and isn't a link's first use.
+  claim identical(@peers, old @peers) and @links_made == old @links_made
+
   if not (0 <= mode < @modes.size) { fail :unknown_mode(mode) }
   @hints[peer] = @modes[mode].bits_per_second
 }
@@ -337,7 +375,11 @@ pub fn Ladder.forget(edit self, peer: Peer) {
     other == peer or @stats_of(other, size, mode) == (old self).stats_of(other, size, mode)
   }
 
-  claim not @peers.has(peer)
+  claim not @peers.has(peer) and not @hints.has(peer)
+  claim every other: Peer {
+    other == peer or @hints.get(other) == (old @hints).get(other)
+  }
+
   claim every other: Peer, size: Size {
     other == peer or identical(@link(other, size), (old self).link(other, size))
   }
@@ -391,11 +433,46 @@ fn Ladder.rungs(self, peer: Peer, size: Size) -> List<Rung> {
 
 // Returns the mode that gets a head start, if the message and its link allow one.
 fn Ladder.favorite(self, peer: Peer, size: Size, rungs: [Rung], allowance: Duration) -> Rung? {
-  head_starts.choose(@prospects(peer, size, rungs), allowance)
+  proved require @is_ranking(peer, size, rungs)
+
+  claim (result is not none) == @has_favorite(peer, size, allowance)
+  claim if result is some(rung) {
+    rungs.has(rung)
+      and @is_favorite(peer, size, allowance, rung.mode)
+      and @is_vouched_for(peer, rung.mode)
+  }
+
+  claim if result is some(rung) { chains.leaves_room_for_best(rung, rungs, allowance) }
+
+  prospects = @prospects(peer, size, rungs)
+  proof prospects_match_modes(self, peer, size, rungs, prospects, allowance)
+  chosen = head_starts.choose(prospects, allowance)
+  prove if chosen is some(rung) { @qualifies(peer, size, allowance, rung.mode) }
+  prove if chosen is some(rung) {
+    every other in prospects {
+      if @qualifies(peer, size, allowance, other.rung.mode) {
+        not @is_preferred(peer, size, other.rung.mode, rung.mode)
+      }
+    }
+  }
+
+  prove if chosen is some(rung) {
+    every other in 0..@modes.size {
+      if @qualifies(peer, size, allowance, other) {
+        not @is_preferred(peer, size, other, rung.mode)
+      }
+    }
+  }
+
+  chosen
 }
 
 // Gives each rung its expected rate.
 fn Ladder.prospects(self, peer: Peer, size: Size, rungs: [Rung]) -> List<Prospect> {
+  proved require @is_ranking(peer, size, rungs)
+
+  claim @has_prospects(peer, size, rungs, result)
+
   class = @size_class(size)
   lenders: read Map<Size, Link>? = if @options.borrowing { @peers.get(peer) } else { none }
   hint = @hints.get(peer)
@@ -418,8 +495,27 @@ fn Ladder.prospects(self, peer: Peer, size: Size, rungs: [Rung]) -> List<Prospec
 fn borrowed_rate(links: Map<Size, Link>, class: Size, mode: Int) -> PartsPerMillion? {
   proved require every _, link in links { 0 <= mode < link.history.mode_count() }
 
+  claim (result is not none) == any _, link in links { link.has_tried(mode) }
+  claim if result is some(rate) {
+    any lender, link in links {
+      link.lends(mode, rate) and every other, rival in links {
+        if rival.has_tried(mode) { is_as_near(lender, other, class) }
+      }
+    }
+  }
+
   var nearest: (Size, PartsPerMillion)? = none
   for lender, link in links {
+    invariant if nearest is some((found, rate)) {
+      links.get(found) is some(source) and source.lends(mode, rate)
+    }
+
+    invariant every other, rival in links {
+      if not _rest.has(other) and rival.has_tried(mode) {
+        nearest is some((found, _)) and is_as_near(found, other, class)
+      }
+    }
+
     if nearest is some((rival, _)) and not is_nearer(lender, rival, class) { continue }
     stats = link.history.stats(mode)
     if stats.attempts > 0 { nearest = (lender, stats.success_ppm) }
@@ -557,6 +653,95 @@ spec fn Ladder.has_hopeful(self, peer: Peer, size: Size, allowance: Duration) ->
           >= @stats_of(peer, size, best).success_ppm * attempt_picoseconds(@modes[other], size)
     }
   }
+}
+
+// A mode's expected rate, in parts per million. The claims of `borrowed_rate` say what that is.
+spec fn Ladder.expected_rate(self, peer: Peer, size: Size, mode: Int) -> Int {
+  claim 0 <= result <= perfect
+
+  own = @stats_of(peer, size, mode)
+  if own.attempts > 0 { return own.success_ppm }
+  if not (0 <= mode < @modes.size) { return 0 }
+  if @options.borrowing
+      and @peers.get(peer) is some(links)
+      and borrowed_rate(links, @size_class(size), mode) is some(rate) {
+    return rate
+  }
+
+  if @is_hinted(peer, mode) { perfect } else { 0 }
+}
+
+spec fn Link.has_tried(self, mode: Int) -> Bool { @history.stats(mode).attempts > 0 }
+
+spec fn Link.lends(self, mode: Int, rate: Int) -> Bool {
+  @has_tried(mode) and @history.stats(mode).success_ppm == rate
+}
+
+// Whether one class is nearer to this one than another is, or else as near and no smaller.
+spec fn is_as_near(lender: Int, other: Int, class: Int) -> Bool {
+  gap = (lender - class).abs()
+  gap < (other - class).abs() or (gap == (other - class).abs() and lender >= other)
+}
+
+spec fn Ladder.is_hinted(self, peer: Peer, mode: Int) -> Bool {
+  @hints.get(peer) is some(speed) and @modes[mode].bits_per_second <= speed
+}
+
+// Whether the peer's hint covers a mode, or borrowing is on and the mode works for this same peer.
+spec fn Ladder.is_vouched_for(self, peer: Peer, mode: Int) -> Bool {
+  opaque
+
+  @is_hinted(peer, mode)
+    or (@options.borrowing
+      and @peers.get(peer) is some(links)
+      and any _, link in links { link.history.stats(mode).success_ppm > 0 })
+}
+
+// Whether a mode is expected to deliver more messages in a given time than another is.
+spec fn Ladder.is_favored(self, peer: Peer, size: Size, mode: Int, other: Int) -> Bool {
+  opaque
+
+  @expected_rate(peer, size, mode) * attempt_picoseconds(@modes[other], size)
+    > @expected_rate(peer, size, other) * attempt_picoseconds(@modes[mode], size)
+}
+
+// Whether a mode qualifies for a head start.
+spec fn Ladder.qualifies(self, peer: Peer, size: Size, allowance: Duration, mode: Int) -> Bool {
+  opaque
+
+  @stats_of(peer, size, mode).attempts <= 0
+    and @modes[mode].attempt_time(size) is some(time)
+    and any best in 0..@modes.size {
+      @is_best(peer, size, allowance, best)
+        and @is_favored(peer, size, mode, best)
+        and fits(@modes[best], size, allowance - time)
+    }
+}
+
+spec fn Ladder.has_favorite(self, peer: Peer, size: Size, allowance: Duration) -> Bool {
+  opaque
+
+  any mode in 0..@modes.size { @qualifies(peer, size, allowance, mode) }
+}
+
+// Whether a mode qualifies, and no other that does is preferred to it.
+spec fn Ladder.is_favorite(self, peer: Peer, size: Size, allowance: Duration, mode: Int) -> Bool {
+  opaque
+
+  @qualifies(peer, size, allowance, mode) and every other in 0..@modes.size {
+    if @qualifies(peer, size, allowance, other) { not @is_preferred(peer, size, other, mode) }
+  }
+}
+
+// The higher expected throughput goes first, then the lower speed, then the earlier in the list.
+spec fn Ladder.is_preferred(self, peer: Peer, size: Size, mode: Int, other: Int) -> Bool {
+  opaque
+
+  if @is_favored(peer, size, mode, other) { return true }
+  if @is_favored(peer, size, other, mode) { return false }
+  speed = @modes[mode].bits_per_second
+  other_speed = @modes[other].bits_per_second
+  speed < other_speed or (speed == other_speed and mode < other)
 }
 
 // Whether a mode delivers at least as many messages in a given time as another does.

@@ -2,7 +2,12 @@
 
 import ./ladder { Ladder, Outcome }
 
-pub type Call = plan(Text, Size, Duration, Bool) | report(Text, Size, Int, Outcome) | forget(Text)
+pub type Call =
+  | plan(Text, Size, Duration, Bool)
+  | report(Text, Size, Int, Outcome)
+  | hint(Text, Int)
+  | forget(Text)
+
 pub data Counts { messages: Int = 0, samples: Int = 0 }
 
 // Makes any calls at all, and counts the chains that one peer gets for one size class. The credit
@@ -25,6 +30,7 @@ pub fn count_samples(edit rates: Ladder<Text>, calls: [Call], peer: Text, size: 
         }
       }
       :report(to, bytes, mode, outcome) => rates.report(to, bytes, mode, outcome) catch _ {}
+      :hint(to, hinted) => rates.hint(to, hinted) catch _ {}
       :forget(gone) => rates.forget(gone)
     }
   }
@@ -61,6 +67,7 @@ pub fn gap_between_samples(
         if to == peer and rates.size_class(bytes) == rates.size_class(size) { between += 1 }
       }
       :report(to, bytes, tried, outcome) => rates.report(to, bytes, tried, outcome) catch _ {}
+      :hint(to, hinted) => rates.hint(to, hinted) catch _ {}
       :forget(gone) => if gone == peer { return none } else { rates.forget(gone) }
     }
   }

@@ -69,6 +69,10 @@ pub fn build(
     result.steps.first() is some(step) and is_step_of(step, rung)
   }
 
+  claim if head_start is some(rung) and leaves_room_for_best(rung, rungs, allowance) {
+    result.steps.size > 1 and best_that_fits(rungs, allowance)?.mode == result.steps[1].mode
+  }
+
   var chain = Chain { is_sample: sample is not none, is_head_start: head_start is not none }
   trial = sample else head_start
   if trial is some(rung) { chain.add(rung, 1, allowance) }
@@ -252,6 +256,11 @@ spec fn is_step_of(step: Step, rung: Rung) -> Bool {
 
 spec fn fits_after(best: Rung, other: Rung, time: Duration) -> Bool {
   other != best and best.attempt_time is some(first) and other.fits(time - first)
+}
+
+// Whether the allowance holds an attempt in this rung, and then one in the best, which is another.
+pub spec fn leaves_room_for_best(rung: Rung, rungs: [Rung], allowance: Duration) -> Bool {
+  best_that_fits(rungs, allowance) is some(best) and fits_after(rung, best, allowance)
 }
 
 // Whether steps were only added at the end, from these rungs and within these limits.
