@@ -447,6 +447,8 @@ fn Ladder.favorite(self, peer: Peer, size: Size, rungs: [Rung], allowance: Durat
   prospects = @prospects(peer, size, rungs)
   proof prospects_match_modes(self, peer, size, rungs, prospects, allowance)
   chosen = head_starts.choose(prospects, allowance)
+
+  // These steps restate the choice among prospects as one among modes.
   prove if chosen is some(rung) { @qualifies(peer, size, allowance, rung.mode) }
   prove if chosen is some(rung) {
     every other in prospects {

@@ -89,7 +89,7 @@ pub fn Sampler.is_put_off(self) -> Bool {
     or loses_toss(@link_number, @messages)
 }
 
-// How much more than its cost a link has to earn before its first sample. A head start would
+// How much more than its cost a link has to earn before its first sample. An early one would
 // overspend the share. Steps of 2^32 over the golden ratio spread any run of links evenly.
 fn start_delay(link_number: Int) -> Credit {
   fraction = u32.wrap(link_number) *% 2_654_435_769
