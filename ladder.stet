@@ -368,6 +368,20 @@ pub fn Ladder.hint(edit self, peer: Peer, mode: Int) fails Problem {
   @hints[peer] = @modes[mode].bits_per_second
 }
 
+// Asks for one sample of this mode, for this peer and messages of about this size, ahead of modes
+// that have waited longer. It doesn't bring a sample forward, or allow one that otherwise couldn't
+// be taken. It stands until a chain samples that mode, another request for the same link replaces
+// it, or the peer is forgotten.
+pub fn Ladder.request_sample(edit self, peer: Peer, size: Size, mode: Int) fails Problem {
+  claim fails == not (0 <= mode < @modes.size)
+  claim if fails { fails :unknown_mode(named) and named == mode }
+  claim if fails { identical(self, old self) }
+
+  if not (0 <= mode < @modes.size) { fail :unknown_mode(mode) }
+  edit link = @use_link(peer, size)
+  link.sampler.request(mode)
+}
+
 // Drops all that's known of a peer. Nothing else does, so call this when one goes away.
 pub fn Ladder.forget(edit self, peer: Peer) {
   claim every size: Size, mode: Int { @stats_of(peer, size, mode) == Stats {} }

@@ -19,6 +19,8 @@ pub type Sampler {
   pub readonly messages: Int = 0,
   // For each mode, the number of the message that last sampled it.
   last_sampled: Map<Int, Int> = Map(),
+  // The mode that goes to the front of the line, until it has been sampled.
+  pub readonly requested: Int? = none,
 }
   claim @messages >= 0 and every _, number in @last_sampled { 1 <= number <= @messages }
 
@@ -27,6 +29,8 @@ pub type Credit = Int where 0 <= it < 100
 pub fn Sampler.new(percent: Percent, link_number: Int) -> Sampler {
   Sampler { percent, link_number }
 }
+
+pub fn Sampler.request(edit self, mode: Int) { @requested = mode }
 
 // Counts a message, and returns the mode that it should sample, if any. The rungs come best first.
 pub fn Sampler.next(
@@ -56,9 +60,9 @@ pub fn Sampler.next(
     is_in_trouble or not (old self).must_wait(rung, best, allowance)
   }
 
-  // The sample is the mode that has waited longest, and it alone goes to the back of the line.
+  // The sample is the mode that's first in line, and it alone goes to the back.
   claim if result is some(rung) {
-    (old self).has_waited_longest(rung, rungs, allowance, is_in_trouble) and every other: Int {
+    (old self).is_first_in_line(rung, rungs, allowance, is_in_trouble) and every other: Int {
       other == rung.mode or @last_turn(other) < @last_turn(rung.mode)
     }
   }
@@ -70,12 +74,13 @@ pub fn Sampler.next(
 
   credit = @credit + @percent
   is_due = may_sample and credit >= 100 and not @is_put_off()
-  sample = if is_due { @longest_waiting(rungs, allowance, is_in_trouble) } else { none }
+  sample = if is_due { @first_in_line(rungs, allowance, is_in_trouble) } else { none }
 
   @messages += 1
   if sample is some(rung) {
     @credit = credit - 100
     @last_sampled[rung.mode] = @messages
+    if rung.mode == @requested { @requested = none }
   } else {
     @credit = min(credit, 99)
   }
@@ -103,8 +108,9 @@ fn loses_toss(link_number: Int, message_number: Int) -> Bool {
   coin.below(2) == 0
 }
 
-// The modes that are worth sampling take turns, starting from the quickest.
-fn Sampler.longest_waiting(self, rungs: [Rung], allowance: Duration, is_in_trouble: Bool) -> Rung? {
+// The modes that are worth sampling take turns, starting from the quickest. A request only lets one
+// of them jump the line, and never makes a mode worth sampling or shortens a failing one's wait.
+fn Sampler.first_in_line(self, rungs: [Rung], allowance: Duration, is_in_trouble: Bool) -> Rung? {
   claim (result is not none) == @has_hopeful(rungs, allowance, is_in_trouble)
   claim if result is some(rung) { rungs.has(rung) and rung.fits(allowance) }
   claim if result is some(rung) {
@@ -115,7 +121,7 @@ fn Sampler.longest_waiting(self, rungs: [Rung], allowance: Duration, is_in_troub
     every other in rungs { could_beat(rung, other) }
   }
 
-  claim if result is some(rung) { @has_waited_longest(rung, rungs, allowance, is_in_trouble) }
+  claim if result is some(rung) { @is_first_in_line(rung, rungs, allowance, is_in_trouble) }
   claim if result is some(rung) and best_that_fits(rungs, allowance) is some(best) {
     is_in_trouble or not @must_wait(rung, best, allowance)
   }
@@ -132,7 +138,8 @@ fn Sampler.longest_waiting(self, rungs: [Rung], allowance: Duration, is_in_troub
   }
 
   hopefuls = rungs.filter(rung => @is_hopeful(rung, best, allowance, is_in_trouble))
-  hopefuls.min_by(rung => (@last_sampled.get(rung.mode) else 0, rung.attempt_picoseconds))
+  hopefuls.first_where(rung => rung.mode == @requested)
+    else hopefuls.min_by(rung => (@last_sampled.get(rung.mode) else 0, rung.attempt_picoseconds))
 }
 
 // Whether the next message may sample this mode.
@@ -171,8 +178,9 @@ fn could_replace(rung: Rung, best: Rung) -> Bool {
 // Messages are numbered from 1, so this is 0 if the mode has never been sampled.
 pub spec fn Sampler.last_turn(self, mode: Int) -> Int { @last_sampled.get(mode) else 0 }
 
-// Whether no mode that's worth sampling had its last turn before this one did.
-spec fn Sampler.has_waited_longest(
+// Whether this mode is requested, or else no mode that's worth sampling is requested or had its
+// last turn before this one did.
+spec fn Sampler.is_first_in_line(
   self,
   rung: Rung,
   rungs: [Rung],
@@ -180,8 +188,8 @@ spec fn Sampler.has_waited_longest(
   is_in_trouble: Bool,
 ) -> Bool {
   best_that_fits(rungs, allowance) is some(best) and every other in rungs {
-    if @is_hopeful(other, best, allowance, is_in_trouble) {
-      @last_turn(rung.mode) <= @last_turn(other.mode)
+    if rung.mode != @requested and @is_hopeful(other, best, allowance, is_in_trouble) {
+      other.mode != @requested and @last_turn(rung.mode) <= @last_turn(other.mode)
     }
   }
 }

@@ -1,0 +1,233 @@
+// Requests samples, using only the public interface.
+
+import ladder { Chain, Ladder, Mode, Options }
+
+// An attempt to send 9 bytes takes 9 ms, 3 ms, 2 ms and 1 ms.
+const modes: List<Mode> =
+  [8000, 24_000, 36_000, 72_000].map(speed => Mode { bits_per_second: speed })
+
+// The buoy has had one delivery, in this mode.
+fn started(best: Int = 0, options: Options = Options {}) -> Ladder<Text> {
+  var rates = Ladder<Text>.new(modes, options)
+  rates.report("buoy", 9, best, :delivered)
+  rates
+}
+
+// Returns each step's mode and attempts.
+fn outline(chain: Chain) -> List<(Int, Int)> {
+  chain.steps.map(step => (step.mode, Int(step.attempts)))
+}
+
+data Sample { message: Int, chain: Chain }
+
+// Plans the buoy's messages, numbered from 1, until this many have been samples.
+fn samples(edit rates: Ladder<Text>, count: Size, allowance: Duration = 100ms) -> List<Sample> {
+  var found = List<Sample>()
+  for message in 1..=1000 {
+    chain = rates.plan("buoy", 9, allowance)
+    if chain.is_sample { found.push(Sample { message, chain }) }
+    if found.size == count { return found }
+  }
+
+  panic("the link has stopped sampling")
+}
+
+fn sampled_modes(edit rates: Ladder<Text>, count: Size, allowance: Duration = 100ms) -> List<Int> {
+  samples(edit rates, count, allowance).map(sample => sample.mode())
+}
+
+fn Sample.mode(self) -> Int { @chain.steps[0].mode }
+
+test "a request chooses a sample's mode, and not when it falls due" {
+  var unasked = started(), asked = started()
+  asked.request_sample("buoy", 9, 1)
+  expect samples(edit unasked, 6).map(sample => (sample.message, sample.mode()))
+    == [(12, 3), (22, 2), (33, 1), (44, 3), (55, 2), (66, 1)]
+
+  found = samples(edit asked, 6)
+  expect found.map(sample => (sample.message, sample.mode()))
+    == [(12, 1), (22, 3), (33, 2), (44, 1), (55, 3), (66, 2)]
+  expect outline(found[0].chain) == [(1, 1), (0, 2)]
+
+  expect asked.ranking("buoy", 9) == [0, 1, 2, 3]
+  stats = asked.stats("buoy", 9, 1)
+  expect stats.attempts == 0 and stats.success_rate() is none
+}
+
+test "a mode that was just sampled can be requested, and then goes to the back of the line" {
+  var rates = started()
+  expect sampled_modes(edit rates, 2) == [3, 2]
+  rates.request_sample("buoy", 9, 2)
+  expect sampled_modes(edit rates, 4) == [2, 1, 3, 2]
+}
+
+test "a request for the mode whose turn it is gets no second sample" {
+  var rates = started()
+  rates.request_sample("buoy", 9, 3)
+  expect sampled_modes(edit rates, 4) == [3, 2, 1, 3]
+}
+
+test "a second request replaces the first" {
+  (second, expected) = each((2, [2, 3, 1, 2]), (1, [1, 3, 2, 1]))
+  var rates = started()
+  rates.request_sample("buoy", 9, 1)
+  rates.request_sample("buoy", 9, second)
+  expect sampled_modes(edit rates, 4) == expected
+}
+
+test "a request for an unknown mode fails, and leaves the earlier one standing" {
+  var rates = started()
+  rates.request_sample("buoy", 9, 1)
+  expect rates.request_sample("buoy", 9, 4) fails :unknown_mode(4)
+  expect rates.request_sample("buoy", 9, -1) fails :unknown_mode(-1)
+  expect sampled_modes(edit rates, 4) == [1, 3, 2, 1]
+}
+
+test "a request is for its own peer and size class" {
+  (peer, size, expected) =
+    each(("buoy", 16, [1, 3, 2]), ("buoy", 17, [3, 2, 1]), ("mast", 9, [3, 2, 1]))
+  var rates = started()
+  rates.request_sample(peer, size, 1)
+  expect sampled_modes(edit rates, 3) == expected
+}
+
+test "a request is forgotten with its own peer" {
+  (forgotten, expected) = each(("buoy", [3, 2, 1]), ("mast", [1, 3, 2]))
+  var rates = started()
+  rates.request_sample("buoy", 9, 1)
+  rates.forget(forgotten)
+  rates.report("buoy", 9, 0, :delivered)
+  expect sampled_modes(edit rates, 3) == expected
+}
+
+test "a later step, a refused message or a report doesn't use a request up" {
+  var rates = started()
+  rates.request_sample("buoy", 9, 1)
+  for _ in 0..50 {
+    expect outline(rates.plan("buoy", 9, 100ms, may_sample: false)) == [(0, 2), (1, 2)]
+  }
+
+  expect rates.plan("buoy", 9, 500us) fails :no_mode_fits
+  rates.report("buoy", 9, 1, :lost)
+  expect sampled_modes(edit rates, 3) == [1, 3, 2]
+}
+
+test "a head start goes ahead of a request, and doesn't use it up" {
+  var rates = started()
+  rates.request_sample("buoy", 9, 1)
+  rates.hint("buoy", 1)
+  for _ in 0..50 {
+    chain = rates.plan("buoy", 9, 100ms)
+    expect chain.is_head_start and not chain.is_sample and chain.steps[0].mode == 1
+  }
+
+  rates.hint("buoy", 0)
+  expect sampled_modes(edit rates, 3) == [1, 3, 2]
+}
+
+test "a request is a new link's first use, unless it fails" {
+  var asked = Ladder<Int>.new(modes), reported = Ladder<Int>.new(modes)
+  expect asked.request_sample(99, 9, 4) fails :unknown_mode(4)
+  for peer in reverse 0..5 {
+    asked.request_sample(peer, 9, 1)
+    reported.report(peer, 9, 0, :delivered)
+  }
+
+  for n in 0..500 {
+    expect asked.plan(n % 5, 9, 100ms).is_sample == reported.plan(n % 5, 9, 100ms).is_sample
+  }
+}
+
+test "a request gets no sample with a share of 0" {
+  var rates = started(options: Options { sample_percent: 0 })
+  rates.request_sample("buoy", 9, 1)
+  for _ in 0..300 { expect not rates.plan("buoy", 9, 100ms).is_sample }
+}
+
+test "a request stands while its mode doesn't fit" {
+  var rates = started()
+  rates.request_sample("buoy", 9, 1)
+  expect sampled_modes(edit rates, 2, 3ms - 1us) == [3, 3]
+  expect sampled_modes(edit rates, 3) == [1, 2, 3]
+}
+
+test "a request stands while its mode couldn't beat the best" {
+  var rates = started(best: 2)
+  rates.request_sample("buoy", 9, 0)
+  expect sampled_modes(edit rates, 3) == [3, 3, 3]
+  for _ in 0..9 { rates.report("buoy", 9, 2, :lost) }
+  expect sampled_modes(edit rates, 3) == [0, 1, 3]
+}
+
+test "a request stands while its mode is the best" {
+  var rates = started()
+  expect sampled_modes(edit rates, 2) == [3, 2]
+  rates.report("buoy", 9, 2, :delivered)
+  rates.request_sample("buoy", 9, 2)
+  expect sampled_modes(edit rates, 2) == [3, 3]
+  for _ in 0..9 { rates.report("buoy", 9, 2, :lost) }
+  expect sampled_modes(edit rates, 3) == [2, 1, 3]
+}
+
+// Mode 1 is failing, and the last message was a sample of it. With 10 ms, another would be risky.
+fn with_failing_mode() -> Ladder<Text> {
+  var rates = started()
+  for _ in 0..3 { rates.report("buoy", 9, 1, :lost) }
+  expect sampled_modes(edit rates, 3, 10ms) == [3, 2, 1]
+  rates
+}
+
+test "requests can't risk messages on a failing mode more than once in 200" {
+  var rates = with_failing_mode(), risked: List<Int> = [0]
+  for message in 1..=1000 {
+    rates.request_sample("buoy", 9, 1)
+    chain = rates.plan("buoy", 9, 10ms)
+    if not chain.is_sample { continue }
+    has_waited = risked.all(earlier => message - earlier >= 200)
+    expect (chain.steps[0].mode == 1) == has_waited
+    if has_waited { risked.push(message) }
+  }
+
+  expect risked.size == 5
+}
+
+test "a request for a waiting mode stands until a sample is safe, or the link is in trouble" {
+  var rates = with_failing_mode()
+  rates.request_sample("buoy", 9, 1)
+  expect sampled_modes(edit rates, 1, 10ms) == [3]
+  var troubled = copy rates
+  expect sampled_modes(edit rates, 3, 12ms) == [1, 2, 3]
+  troubled.report("buoy", 9, 3, :lost)
+  expect sampled_modes(edit troubled, 3, 10ms) == [1, 2, 3]
+}
+
+// After a fade, only modes 0 to 4 of eight work again. Returns the samples until mode 4 leads.
+fn samples_to_recover(request: Int?) -> List<Int> {
+  var rates = Ladder<Text>.new([6, 9, 12, 18, 24, 36, 48, 54].map(megabits => Mode {
+    bits_per_second: megabits * 1_000_000,
+    overhead: 150us,
+  }))
+
+  for mode in reverse 1..8 { rates.report("buoy", 1500, mode, :lost) }
+  rates.report("buoy", 1500, 0, :delivered)
+  if request is some(mode) { rates.request_sample("buoy", 1500, mode) }
+
+  var sampled = List<Int>()
+  for _ in 0..1000 {
+    chain = rates.plan("buoy", 1500, 20ms)
+    if chain.is_sample { sampled.push(chain.steps[0].mode) }
+    for mode in chain.steps.flat_map(step => List.filled(step.attempts, step.mode)) {
+      rates.report("buoy", 1500, mode, if mode <= 4 { :delivered } else { :lost })
+      if mode <= 4 { break }
+    }
+
+    if rates.ranking("buoy", 1500)[0] == 4 { return sampled }
+  }
+
+  panic("mode 4 never led")
+}
+
+test "after a fade, a request finds the mode that works with one sample in place of four" {
+  expect samples_to_recover(none) == [7, 6, 5, 4]
+  expect samples_to_recover(4) == [4]
+}
