@@ -27,6 +27,10 @@ data Past {
   messages: List<Int?> = [],
   hint: Int? = none,
   head_starts: Int = 0,
+  request: Int? = none,
+  // How many samples were of the requested mode, and how many of another while a request stood.
+  requests_met: Int = 0,
+  requests_passed_over: Int = 0,
 }
 
 fn ends_in_losses(attempts: [(Int, Outcome)], count: Size) -> Bool {
@@ -118,8 +122,8 @@ fn expected_steps(
   draft.steps
 }
 
-// Of the modes that could beat the best and needn't wait, returns the quickest that hasn't been
-// sampled, or else the one that was sampled longest ago.
+// Of the modes that could beat the best and needn't wait, returns the requested one, or else the
+// quickest that hasn't been sampled, or else the one that was sampled longest ago.
 fn expected_sample(rates: Ladder<Int>, past: Past, allowance_ms: Int) -> Int? {
   usable = rates.ranking(0, size).filter(mode => ms(rates, mode) <= allowance_ms)
   best = usable[0]
@@ -129,6 +133,7 @@ fn expected_sample(rates: Ladder<Int>, past: Past, allowance_ms: Int) -> Int? {
       and not (is_risky and past.bars_risky_sample(mode))
   })
 
+  if past.request is some(requested) and hopefuls.has(requested) { return requested }
   hopefuls.filter(mode => not past.messages.has(mode)).min_by(mode => ms(rates, mode))
     else hopefuls.min_by(mode => past.messages.find_last_where(other => other == mode) else 0)
 }
@@ -192,17 +197,28 @@ fn add_outside_news(edit rates: Ladder<Int>, edit past: Past, edit rng: random.R
   }
 }
 
+// Requests a sample, usually on the link that's modeled.
+fn add_request(edit rates: Ladder<Int>, edit past: Past, edit rng: random.Rng) {
+  peer = if rng.chance(0.8) { 0 } else { 1 }
+  bytes = if rng.chance(0.8) { size } else { other_sizes[rng.below(other_sizes.size)] }
+  mode = rng.below(rates.modes.size)
+  rates.request_sample(peer, bytes, mode)
+  if peer == 0 and bytes == size { past.request = mode }
+}
+
 // Plans some messages on a random link, with this many pieces of outside news before each.
 fn compare_with_model(
   seed: Int,
   messages: Int = 100,
   news: Int = 0,
   borrowing: Bool = false,
+  has_requests: Bool = false,
 ) -> Past {
   var rng = random.new(seed)
   var rates = random_ladder(edit rng, borrowing), past = Past {}
   for _ in 0..messages {
     for _ in 0..news { add_outside_news(edit rates, edit past, edit rng) }
+    if has_requests and rng.chance(0.2) { add_request(edit rates, edit past, edit rng) }
     allowance_ms = rng.below(if rng.chance(0.5) { 25 } else { 120 })
     may_sample = rng.chance(0.7)
     if rates.ranking(0, size).all(mode => ms(rates, mode) > allowance_ms) {
@@ -229,6 +245,12 @@ fn compare_with_model(
 
     past.messages.push(sample)
     if chain.is_head_start { past.head_starts += 1 }
+    if chain.is_sample and sample == past.request {
+      past.request = none
+      past.requests_met += 1
+    } else if chain.is_sample and past.request is not none {
+      past.requests_passed_over += 1
+    }
 
     // A report needn't match the chain, which lets the rates fall in any order.
     reported = rng.below(rates.modes.size)
@@ -268,4 +290,20 @@ test "chains agree with the model on young links with hints, which give many hea
   }
 
   expect head_starts > 500
+}
+
+test "chains agree with the model on any link with requests" (seed: Int, borrowing: Bool) {
+  _ = compare_with_model(seed, news: 1, borrowing: borrowing, has_requests: true)
+}
+
+test "chains agree with the model on links where many requests are met, and many have to wait" {
+  var met = 0, passed_over = 0
+  for seed in 0..150 {
+    past =
+      compare_with_model(seed, 300, news: seed % 2, borrowing: seed % 4 == 1, has_requests: true)
+    met += past.requests_met
+    passed_over += past.requests_passed_over
+  }
+
+  expect met > 500 and passed_over > 500
 }

@@ -138,6 +138,23 @@ test "a request is a new link's first use, unless it fails" {
   }
 }
 
+type ModeNumber = Int where 0 <= it < 4
+
+test "any requests leave samples at the same messages" (
+  requests: List<ModeNumber>,
+  is_tight: Bool,
+) {
+  allowance = if is_tight { 10ms } else { 100ms }
+  var asked = with_failing_mode(), unasked = with_failing_mode()
+  for mode in requests {
+    asked.request_sample("buoy", 9, mode)
+    for _ in 0..15 {
+      expect asked.plan("buoy", 9, allowance).is_sample
+        == unasked.plan("buoy", 9, allowance).is_sample
+    }
+  }
+}
+
 test "a request gets no sample with a share of 0" {
   var rates = started(options: Options { sample_percent: 0 })
   rates.request_sample("buoy", 9, 1)
