@@ -82,7 +82,7 @@ pub type Ladder<Peer: Key + Copy + Owned> {
 pub fn Ladder.new(modes: [Mode], take options: Options = Options {}) -> Ladder<Peer> fails Problem {
   claim fails == modes.is_empty()
   claim if succeeds { result.modes == modes and result.options == old options }
-  claim if succeeds { result.hints.is_empty() }
+  claim if succeeds { result.peers.is_empty() and result.hints.is_empty() }
   claim if succeeds {
     every peer: Peer, size: Size, mode: Int {
       result.stats_of(peer, size, mode) == Stats {} and result.credit_of(peer, size) == 0
@@ -184,6 +184,24 @@ pub fn Ladder.plan(
     (old self).is_vouched_for(peer, result.steps[0].mode)
   }
 
+  // A requested mode is sampled at its first chance, and only that uses the request up.
+  claim if succeeds and result.is_sample and (old self).request_of(peer, size) is some(mode) {
+    result.steps[0].mode == mode or not (old self).is_hopeful(peer, size, allowance, mode)
+  }
+
+  claim if succeeds {
+    before = (old self).request_of(peer, size)
+    @request_of(peer, size)
+      == if result.is_sample and result.steps[0].mode == before { none } else { before }
+  }
+
+  // No mode loses its turn except to a request, which can't then take another.
+  claim if succeeds and result.is_sample {
+    (old self).is_in_turn(peer, size, allowance, result.steps[0].mode)
+      or ((old self).request_of(peer, size) == result.steps[0].mode
+        and @request_of(peer, size) is none)
+  }
+
   // Any sample starts its own mode's wait. The others keep their places in line.
   claim if succeeds {
     every mode: Int {
@@ -241,6 +259,7 @@ pub fn Ladder.plan(
     @messages_of(peer, size) == (old self).messages_of(peer, size) + 1
   }
 
+  claim if succeeds and result.is_sample { (old self).is_sample_due(peer, size) }
   claim if succeeds and may_sample and (old self).is_sample_due(peer, size) {
     has_trial(result) or not (old self).has_hopeful(peer, size, allowance)
   }
@@ -282,6 +301,10 @@ pub fn Ladder.plan(
   proof favorite_needs_a_source(old self, peer, size, allowance)
   proof hopeful_has_a_rung(old self, peer, size, rungs, allowance)
   proof if sample is some(rung) { sample_could_win(old self, peer, size, rungs, rung) }
+  proof if sample is some(rung) {
+    line_holds_for_modes(old self, peer, size, rungs, allowance, rung)
+  }
+
   chain =
     chains.build(rungs, sample, head_start, allowance, @options.attempts_per_mode, is_in_trouble)
   proof fallback_holds_for_modes(old self, peer, size, rungs, allowance, chain)
@@ -344,6 +367,7 @@ pub fn Ladder.report(edit self, peer: Peer, size: Size, mode: Int, outcome: Outc
   }
 
   claim identical(@hints, old @hints)
+  claim @request_of(peer, size) == (old self).request_of(peer, size)
 
   if not (0 <= mode < @modes.size) { fail :unknown_mode(mode) }
   edit link = @use_link(peer, size)
@@ -376,6 +400,33 @@ pub fn Ladder.request_sample(edit self, peer: Peer, size: Size, mode: Int) fails
   claim fails == not (0 <= mode < @modes.size)
   claim if fails { fails :unknown_mode(named) and named == mode }
   claim if fails { identical(self, old self) }
+  claim if succeeds { @request_of(peer, size) == mode }
+  claim @keeps_other_links(old self, peer, size) and identical(@hints, old @hints)
+
+  // A request counts no attempt, and can't hide a failing mode or end trouble.
+  claim every any_peer: Peer, any_size: Size, any_mode: Int {
+    @stats_of(any_peer, any_size, any_mode) == (old self).stats_of(any_peer, any_size, any_mode)
+  }
+
+  claim if (old self).link(peer, size) is some(before) {
+    @link(peer, size) is some(after) and after.history == before.history
+  }
+
+  // It brings no sample forward, and changes no mode's place in line or wait.
+  claim every any_peer: Peer, any_size: Size {
+    @credit_of(any_peer, any_size) == (old self).credit_of(any_peer, any_size)
+  }
+
+  claim @messages_of(peer, size) == (old self).messages_of(peer, size)
+  claim every other: Int {
+    @last_sample_of(peer, size, other) == (old self).last_sample_of(peer, size, other)
+  }
+
+  // It's a new link's first use.
+  claim @sampler_of(peer, size).link_number == (old self).sampler_of(peer, size).link_number
+  claim if succeeds {
+    @links_made == old @links_made + if (old self).link(peer, size) is none { 1 } else { 0 }
+  }
 
   if not (0 <= mode < @modes.size) { fail :unknown_mode(mode) }
   edit link = @use_link(peer, size)
@@ -624,6 +675,11 @@ pub spec fn Ladder.last_sample_of(self, peer: Peer, size: Size, mode: Int) -> In
   if @link(peer, size) is some(link) { link.sampler.last_turn(mode) } else { 0 }
 }
 
+// The mode of a link's standing request.
+spec fn Ladder.request_of(self, peer: Peer, size: Size) -> Int? {
+  if @link(peer, size) is some(link) { link.sampler.requested } else { none }
+}
+
 // How many chains a link has been given.
 pub spec fn Ladder.messages_of(self, peer: Peer, size: Size) -> Int {
   if @link(peer, size) is some(link) { link.sampler.messages } else { 0 }
@@ -655,18 +711,34 @@ spec fn Ladder.has_waited(self, peer: Peer, size: Size, mode: Int) -> Bool {
   last == 0 or @messages_of(peer, size) + 1 >= last + 200
 }
 
-// Whether another mode fits and needn't wait, and if it never failed would still match the best one
-// after a picosecond was taken off the best one's time.
+// Whether a mode other than the best fits and needn't wait, and if it never failed would still
+// match the best one after a picosecond was taken off the best one's time.
+spec fn Ladder.is_hopeful(self, peer: Peer, size: Size, allowance: Duration, mode: Int) -> Bool {
+  opaque
+
+  0 <= mode < @modes.size and any best in 0..@modes.size {
+    @is_best(peer, size, allowance, best)
+      and mode != best
+      and fits(@modes[mode], size, allowance)
+      and (@has_waited(peer, size, mode) or not @is_gamble(peer, size, allowance, mode))
+      and perfect * (attempt_picoseconds(@modes[best], size) - 1)
+        >= @stats_of(peer, size, best).success_ppm * attempt_picoseconds(@modes[mode], size)
+  }
+}
+
 spec fn Ladder.has_hopeful(self, peer: Peer, size: Size, allowance: Duration) -> Bool {
   opaque
 
-  any best in 0..@modes.size {
-    @is_best(peer, size, allowance, best) and any other in 0..@modes.size {
-      other != best
-        and fits(@modes[other], size, allowance)
-        and (@has_waited(peer, size, other) or not @is_gamble(peer, size, allowance, other))
-        and perfect * (attempt_picoseconds(@modes[best], size) - 1)
-          >= @stats_of(peer, size, best).success_ppm * attempt_picoseconds(@modes[other], size)
+  any mode in 0..@modes.size { @is_hopeful(peer, size, allowance, mode) }
+}
+
+// Whether no mode that could be sampled has waited longer than this one.
+spec fn Ladder.is_in_turn(self, peer: Peer, size: Size, allowance: Duration, mode: Int) -> Bool {
+  opaque
+
+  every other in 0..@modes.size {
+    if @is_hopeful(peer, size, allowance, other) {
+      @last_sample_of(peer, size, mode) <= @last_sample_of(peer, size, other)
     }
   }
 }

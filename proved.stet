@@ -6,6 +6,7 @@ pub type Call =
   | plan(Text, Size, Duration, Bool)
   | report(Text, Size, Int, Outcome)
   | hint(Text, Int)
+  | request_sample(Text, Size, Int)
   | forget(Text)
 
 pub data Counts { messages: Int = 0, samples: Int = 0 }
@@ -31,6 +32,7 @@ pub fn count_samples(edit rates: Ladder<Text>, calls: [Call], peer: Text, size: 
       }
       :report(to, bytes, mode, outcome) => rates.report(to, bytes, mode, outcome) catch _ {}
       :hint(to, hinted) => rates.hint(to, hinted) catch _ {}
+      :request_sample(to, bytes, wanted) => rates.request_sample(to, bytes, wanted) catch _ {}
       :forget(gone) => rates.forget(gone)
     }
   }
@@ -68,6 +70,7 @@ pub fn gap_between_samples(
       }
       :report(to, bytes, tried, outcome) => rates.report(to, bytes, tried, outcome) catch _ {}
       :hint(to, hinted) => rates.hint(to, hinted) catch _ {}
+      :request_sample(to, bytes, wanted) => rates.request_sample(to, bytes, wanted) catch _ {}
       :forget(gone) => if gone == peer { return none } else { rates.forget(gone) }
     }
   }

@@ -47,6 +47,7 @@ pub fn Sampler.next(
     (result is not none) == (old self).has_hopeful(rungs, allowance, is_in_trouble)
   }
 
+  claim if (old self).is_put_off() { result is none }
   claim if result is some(rung) { may_sample and rungs.has(rung) and rung.fits(allowance) }
   claim if result is some(rung) {
     best_that_fits(rungs, allowance) is some(best) and rung.mode != best.mode
@@ -71,6 +72,8 @@ pub fn Sampler.next(
   claim every mode: Int {
     (result is some(rung) and rung.mode == mode) or @last_turn(mode) == (old self).last_turn(mode)
   }
+
+  claim @requested == if result?.mode == old @requested { none } else { old @requested }
 
   credit = @credit + @percent
   is_due = may_sample and credit >= 100 and not @is_put_off()
@@ -180,7 +183,7 @@ pub spec fn Sampler.last_turn(self, mode: Int) -> Int { @last_sampled.get(mode) 
 
 // Whether this mode is requested, or else no mode that's worth sampling is requested or had its
 // last turn before this one did.
-spec fn Sampler.is_first_in_line(
+pub spec fn Sampler.is_first_in_line(
   self,
   rung: Rung,
   rungs: [Rung],

@@ -118,6 +118,28 @@ proof fn hopeful_has_a_rung<Peer: Key + Copy + Owned>(
   first_rung_is_best(ladder, peer, size, rungs, allowance)
 }
 
+proof fn line_holds_for_modes<Peer: Key + Copy + Owned>(
+  ladder: Ladder<Peer>,
+  peer: Peer,
+  size: Size,
+  rungs: [Rung],
+  allowance: Duration,
+  sample: Rung,
+) {
+  spec is_in_trouble = ladder.is_in_trouble(peer, size)
+  spec request = ladder.request_of(peer, size)
+
+  require ladder.is_ranking(peer, size, rungs)
+  require ladder.sampler_of(peer, size).is_first_in_line(sample, rungs, allowance, is_in_trouble)
+
+  claim sample.mode == request or ladder.is_in_turn(peer, size, allowance, sample.mode)
+  claim if request is some(mode) and ladder.is_hopeful(peer, size, allowance, mode) {
+    sample.mode == mode
+  }
+
+  first_rung_is_best(ladder, peer, size, rungs, allowance)
+}
+
 // This is why `plan` needn't look for a head start without a hint or borrowing.
 proof fn favorite_needs_a_source<Peer: Key + Copy + Owned>(
   ladder: Ladder<Peer>,
