@@ -16,6 +16,7 @@ None.
 10. My message gets a head start only in a mode that its link hasn't tried, and that my hint or that peer's own results favor over the best.
 11. My request gets one sample out of turn at most, and only on its own link.
 12. When I request a mode, the other modes keep their order in line.
+13. A program that imports the package can be released, with no proofs of its own, whichever calls it makes and whatever its type of peer.
 
 A link is *in trouble* while its last four reported attempts, in any modes, were all lost. A mode is *failing* on a link while its own last three there were. A message is *risked* on a sample's mode if the allowance can't hold both the sample and one attempt in the best mode that fits.
 

@@ -3,6 +3,8 @@
 
 pub module
 
+// A caller's release checks generic code again, and may refuse a guard there that needs our claims.
+// So what a ladder calls asks for such facts by `proved require` (test/generic_guards.sh).
 must only panic explicitly
 
 part proofs/rungs

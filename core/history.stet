@@ -48,7 +48,7 @@ pub fn History.new(mode_count: Size) -> History {
 pub fn History.mode_count(self) -> Size { @entries.size }
 
 pub fn History.stats(self, mode: Int) -> Stats {
-  require 0 <= mode < @mode_count()
+  proved require 0 <= mode < @mode_count()
 
   entry = @entries[mode]
   Stats {
@@ -86,7 +86,7 @@ pub spec fn History.mode_losses_in_a_row(self, mode: Int) -> Int {
 // Counts one attempt. Every mode's evidence fades, and not only this one's, so that a new result in
 // a mode that's seldom tried outweighs its stale ones.
 pub fn History.record(edit self, mode: Int, outcome: Outcome, memory: Memory) {
-  require 0 <= mode < @mode_count()
+  proved require 0 <= mode < @mode_count()
 
   claim @mode_count() == (old self).mode_count()
   claim is_counted((old self).stats(mode), outcome, @stats(mode))

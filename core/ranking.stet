@@ -15,7 +15,7 @@ pub data Rung {
 
 // Returns a rung for each mode, best first.
 pub fn rank(modes: [Mode], history: History, size: Size) -> List<Rung> {
-  require history.mode_count() == modes.size
+  proved require history.mode_count() == modes.size
 
   claim every rung in result {
     0 <= rung.mode < modes.size and rung == rung_for(modes, history, size, rung.mode)
