@@ -10,7 +10,7 @@ None.
 4. On each link, no more than the share of messages that I chose are samples.
 5. A mode is never sampled if even perfect delivery wouldn't beat the current best.
 6. Only the attempts that I report are counted, each once, and only for their own peer, size and mode. Hints, borrowing and requests never count as attempts.
-7. Unless the link is in trouble, my messages are risked on a failing mode at most once in 200.
+7. Each failing mode risks my messages at most once in 200, unless the link is in trouble and my message's best mode is failing too.
 8. On a link in trouble, my chain has a mode as slow as any that fits after the sample, if any, and one attempt in the best.
 9. A head start always leaves my message an attempt in the best mode, within its allowance.
 10. My message gets a head start only in a mode that its link hasn't tried, and that my hint or that peer's own results favor over the best.
@@ -18,7 +18,7 @@ None.
 12. When I request a mode, the other modes keep their order in line.
 13. A program that imports the package can be released, with no proofs of its own, whichever calls it makes and whatever its type of peer.
 
-A link is *in trouble* while its last four reported attempts, in any modes, were all lost. A mode is *failing* on a link while its own last three there were. A message is *risked* on a sample's mode if the allowance can't hold both the sample and one attempt in the best mode that fits.
+A link is *in trouble* while its last four reported attempts, in any modes, were all lost. A mode is *failing* on a link while its own last three there were. A message is *risked* on a sample's mode if the allowance can't hold both the sample and one attempt in its best mode, which is the best that fits it.
 
 ## Other rules
 - Results fade with traffic, and not with time, so a peer that goes quiet keeps its rates. Old failures don't expire: a rate only changes when its own mode is tried.

@@ -693,17 +693,18 @@ spec fn Ladder.is_sample_due(self, peer: Peer, size: Size) -> Bool {
     and not @sampler_of(peer, size).is_put_off()
 }
 
-// Whether sampling this mode would risk the message on a failing mode, on a link that's not in
-// trouble.
+// Whether sampling this mode would risk the message on a failing mode, when it still has something
+// to lose: the link isn't in trouble, or the best mode that fits the message isn't failing.
 pub spec fn Ladder.is_gamble(self, peer: Peer, size: Size, allowance: Duration, mode: Int) -> Bool {
   opaque
 
   0 <= mode < @modes.size
-    and not @is_in_trouble(peer, size)
     and @is_failing(peer, size, mode)
     and @modes[mode].attempt_time(size) is some(time)
     and any best in 0..@modes.size {
-      @is_best(peer, size, allowance, best) and not fits(@modes[best], size, allowance - time)
+      @is_best(peer, size, allowance, best)
+        and not fits(@modes[best], size, allowance - time)
+        and (not @is_in_trouble(peer, size) or not @is_failing(peer, size, best))
     }
 }
 

@@ -42,6 +42,22 @@ test "risky samples of dead modes lose about 1% of messages, and still find a re
   expect run(edit rates, 250, 10ms, [slow, medium, fast]).any(sent => sent.is_ordinary_in(fast))
 }
 
+// The slow mode fits some of these allowances, and the other messages are hopeless.
+type AllowanceMs = Int where 2 <= it <= 12
+type Rhythm = List<AllowanceMs> where 1 <= it.size <= 6
+
+test "in any traffic, dead modes cost few of the messages that would get through" (rhythm: Rhythm) {
+  var rates = Ladder<Int>.new(modes), lost = 0
+  rates.report(0, size, slow, :delivered)
+  for message in 1..=1000 {
+    allowance = rhythm[message % rhythm.size] * 1ms
+    if send(edit rates, 0, allowance, [slow]).is_lost and allowance >= 9ms { lost += 1 }
+
+    // Each of the two takes three losses to be seen failing, and then one message in 200.
+    expect lost <= 2 * (3 + message / 200)
+  }
+}
+
 test "a clear link speeds up by risky samples" {
   var rates = Ladder<Int>.new(modes)
   expect run(edit rates, 50, 10ms, [slow, medium, fast]).any(sent => sent.is_ordinary_in(fast))

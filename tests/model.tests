@@ -39,10 +39,13 @@ fn ends_in_losses(attempts: [(Int, Outcome)], count: Size) -> Bool {
 
 fn Past.is_in_trouble(self) -> Bool { ends_in_losses(@attempts, 4) }
 
-fn Past.bars_risky_sample(self, mode: Int) -> Bool {
-  not @is_in_trouble()
-    and ends_in_losses(@attempts.filter(attempt => attempt.0 == mode), 3)
-    and @messages.last_items(199).has(mode)
+fn Past.is_failing(self, mode: Int) -> Bool {
+  ends_in_losses(@attempts.filter(attempt => attempt.0 == mode), 3)
+}
+
+fn Past.bars_risky_sample(self, mode: Int, best: Int) -> Bool {
+  if @is_in_trouble() and @is_failing(best) { return false }
+  @is_failing(mode) and @messages.last_items(199).has(mode)
 }
 
 // Each step is a mode and its attempts. The time left doesn't include what's been set aside.
@@ -130,7 +133,7 @@ fn expected_sample(rates: Ladder<Int>, past: Past, allowance_ms: Int) -> Int? {
   hopefuls = usable[1..].filter(mode => {
     is_risky = ms(rates, mode) + ms(rates, best) > allowance_ms
     1_000_000 * ms(rates, best) > rate(rates, best) * ms(rates, mode)
-      and not (is_risky and past.bars_risky_sample(mode))
+      and not (is_risky and past.bars_risky_sample(mode, best))
   })
 
   if past.request is some(requested) and hopefuls.has(requested) { return requested }
