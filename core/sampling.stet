@@ -58,7 +58,7 @@ pub fn Sampler.next(
   }
 
   claim if result is some(rung) and best_that_fits(rungs, allowance) is some(best) {
-    is_in_trouble or not (old self).must_wait(rung, best, allowance)
+    not (old self).must_wait(rung, best, allowance, is_in_trouble)
   }
 
   // The sample is the mode that's first in line, and it alone goes to the back.
@@ -126,7 +126,7 @@ fn Sampler.first_in_line(self, rungs: [Rung], allowance: Duration, is_in_trouble
 
   claim if result is some(rung) { @is_first_in_line(rung, rungs, allowance, is_in_trouble) }
   claim if result is some(rung) and best_that_fits(rungs, allowance) is some(best) {
-    is_in_trouble or not @must_wait(rung, best, allowance)
+    not @must_wait(rung, best, allowance, is_in_trouble)
   }
 
   best = try best_that_fits(rungs, allowance)
@@ -155,11 +155,19 @@ fn Sampler.is_hopeful(
 ) -> Bool {
   rung.fits(allowance)
     and could_replace(rung, best)
-    and (is_in_trouble or not @must_wait(rung, best, allowance))
+    and not @must_wait(rung, best, allowance, is_in_trouble)
 }
 
-fn Sampler.must_wait(self, rung: Rung, best: Rung, allowance: Duration) -> Bool {
+// Trouble alone doesn't lift the wait, since it may come from messages that this best can't carry.
+fn Sampler.must_wait(
+  self,
+  rung: Rung,
+  best: Rung,
+  allowance: Duration,
+  is_in_trouble: Bool,
+) -> Bool {
   rung.is_failing
+    and not (is_in_trouble and best.is_failing)
     and is_risky(rung, best, allowance)
     and @last_sampled.get(rung.mode) is some(number)
     and @messages - number + 1 < risky_sample_wait

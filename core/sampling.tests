@@ -24,13 +24,13 @@ test "a failing mode that was sampled at message 12 may have a risky sample at m
   best = rung_for(modes, History.new(2), 9, 0)
   failing = Rung { ..rung_for(modes, History.new(2), 9, 1), is_failing: true }
   var sampler = Sampler.new(10, 0)
-  expect not sampler.must_wait(failing, best, 10ms)
+  expect not sampler.must_wait(failing, best, 10ms, false)
 
   sampler.messages = 210
   sampler.last_sampled[1] = 12
-  expect sampler.must_wait(failing, best, 12ms - 1us)
-  expect not sampler.must_wait(failing, best, 12ms)
+  expect sampler.must_wait(failing, best, 12ms - 1us, false)
+  expect not sampler.must_wait(failing, best, 12ms, false)
 
   sampler.messages = 211
-  expect not sampler.must_wait(failing, best, 10ms)
+  expect not sampler.must_wait(failing, best, 10ms, false)
 }

@@ -78,7 +78,7 @@ test "samples that aren't risky don't wait" {
   expect not log.any(sent => sent.is_lost)
 }
 
-test "nothing waits on a link in trouble" {
+test "nothing waits on a link where every mode is failing" {
   var rates = Ladder<Int>.new(modes)
   expect 80 <= run(edit rates, 1000, 10ms, []).count(sent => sent.is_sample) <= 100
 }

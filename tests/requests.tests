@@ -208,13 +208,15 @@ test "requests can't risk messages on a failing mode more than once in 200" {
   expect risked.size == 5
 }
 
-test "a request for a waiting mode stands until a sample is safe, or the link is in trouble" {
+test "a request for a waiting mode stands until a sample is safe, or the wait is lifted" {
   var rates = with_failing_mode()
   rates.request_sample("buoy", 9, 1)
   expect sampled_modes(edit rates, 1, 10ms) == [3]
   var troubled = copy rates
   expect sampled_modes(edit rates, 3, 12ms) == [1, 2, 3]
   troubled.report("buoy", 9, 3, :lost)
+  expect sampled_modes(edit troubled, 2, 10ms) == [2, 3]
+  for _ in 0..3 { troubled.report("buoy", 9, 0, :lost) }
   expect sampled_modes(edit troubled, 3, 10ms) == [1, 2, 3]
 }
 
