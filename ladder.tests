@@ -63,7 +63,14 @@ test "each default size class ends at four times the size of the one before" {
 test "size limits can be in any order, or left out" {
   unsorted = Ladder<Int>.new(three_modes, Options { size_limits: [100, 10] })
   expect [0, 10, 11, 100, 101].map(size => unsorted.size_class(size)) == [0, 0, 1, 1, 2]
-  expect Ladder<Int>.new(three_modes, Options { size_limits: [] }).size_class(1 << 56) == 0
+  unlimited = Ladder<Int>.new(three_modes, Options { size_limits: [] })
+  expect unlimited.size_class(each(0, 65_537, 1 << 56)) == 0
+}
+
+test "a repeated size limit takes no class number" {
+  size_limits: List<Size> = each([16, 64], [16, 64, 64], [64, 16, 64], [16, 16, 64])
+  ladder = Ladder<Int>.new(three_modes, Options { size_limits })
+  expect [0, 16, 17, 64, 65].map(size => ladder.size_class(size)) == [0, 0, 1, 1, 2]
 }
 
 test "the memory option sets how fast a rate moves" {

@@ -116,6 +116,15 @@ test "a link borrows from the nearest class, or the larger of two, before it goe
   expect stats.attempts == 0 and stats.success_rate() is none
 }
 
+test "a size limit that's listed twice doesn't change what's borrowed" {
+  size_limits: List<Size> = each([16, 64], [16, 64, 64], [64, 16, 64], [16, 16, 64])
+  two_modes = [Mode { bits_per_second: 8000 }, Mode { bits_per_second: 16_000 }]
+  var rates = Ladder<Text>.new(two_modes, Options { size_limits, borrowing: true })
+  rates.report("buoy", 10, 1, :delivered)
+  rates.report("buoy", 100, 1, :lost)
+  expect plan(edit rates, 1s, size: 30) == plain
+}
+
 test "a borrowed rate has to beat what's expected of the best mode, and is only its own peer's" {
   var rates = unsampled(borrowing: true)
   rates.report("buoy", 9, 1, :delivered)
