@@ -17,6 +17,7 @@ None.
 11. My request gets one sample out of turn at most, and only on its own link.
 12. When I request a mode, the other modes keep their order in line.
 13. A program that imports the package can be released, with no proofs of its own, whichever calls it makes and whatever its type of peer.
+14. A larger size never has a lower class, and neither the order of my size limits nor a repeat changes a class or a chain.
 
 A link is *in trouble* while its last four reported attempts, in any modes, were all lost. A mode is *failing* on a link while its own last three there were. A message is *risked* on a sample's mode if the allowance can't hold both the sample and one attempt in its best mode, which is the best that fits it.
 

@@ -93,3 +93,30 @@ pub proof fn only_limits_part_sizes(rates: Ladder<Text>, smaller: Size, larger: 
   claim (rates.size_class(smaller) != rates.size_class(larger))
     == any limit in rates.options.size_limits { smaller <= limit < larger }
 }
+
+// Borrowing goes by the classes' numbers. They count up from 0, and skip none.
+pub proof fn classes_count_up(rates: Ladder<Text>, size: Size, next: Size) {
+  require next == size + 1
+
+  claim rates.size_class(0) == 0
+  claim rates.size_class(next)
+    == rates.size_class(size) + if rates.options.size_limits.has(size) { 1 } else { 0 }
+}
+
+pub proof fn larger_sizes_have_no_lower_class(rates: Ladder<Text>, smaller: Size, larger: Size) {
+  claim if smaller <= larger { rates.size_class(smaller) <= rates.size_class(larger) }
+}
+
+pub proof fn order_and_repeats_change_no_class(a: Ladder<Text>, b: Ladder<Text>, size: Size) {
+  require every limit: Size {
+    a.options.size_limits.has(limit) == b.options.size_limits.has(limit)
+  }
+
+  claim a.size_class(size) == b.size_class(size)
+
+  if size > 0 {
+    order_and_repeats_change_no_class(a, b, size - 1)
+    classes_count_up(a, size - 1, size)
+    classes_count_up(b, size - 1, size)
+  }
+}
