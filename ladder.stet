@@ -37,7 +37,8 @@ pub data Options {
   // About how many of a link's latest attempts its rates are based on. A shorter memory follows
   // changes sooner, and a longer one is steadier.
   memory: Memory = 50,
-  // The largest size in each size class, in bytes. Larger messages share one more class.
+  // The largest size in each size class, in bytes. Larger messages share one more class. They can
+  // be in any order, and repeats are ignored.
   size_limits: List<Size> = [16, 64, 256, 1024, 4096, 16_384, 65_536],
   // Whether a link may get head starts from the same peer's results in other size classes.
   borrowing: Bool = false,
@@ -66,6 +67,8 @@ fn Link.new(mode_count: Size, options: Options, number: Int) -> Link {
 pub type Ladder<Peer: Key + Copy + Owned> {
   pub readonly modes: List<Mode>,
   pub readonly options: Options,
+  // The options' size limits, without repeats.
+  class_limits: List<Size>,
   peers: Map<Peer, Map<Size, Link>>,
   // The speed of the hinted mode, for each peer that has a hint.
   hints: Map<Peer, BitsPerSecond>,
@@ -78,6 +81,9 @@ pub type Ladder<Peer: Key + Copy + Owned> {
     }
   }
 
+  claim @class_limits.all_distinct(limit => limit)
+    and @class_limits.size <= @options.size_limits.size
+  claim every limit: Size { @class_limits.has(limit) == @options.size_limits.has(limit) }
   claim every pub method { @modes == old @modes and @options == old @options }
 
 // The modes can be listed in any order.
@@ -92,7 +98,9 @@ pub fn Ladder.new(modes: [Mode], take options: Options = Options {}) -> Ladder<P
   }
 
   if modes.is_empty() { fail :no_modes }
-  Ladder { modes: copy modes, options, peers: Map(), hints: Map() }
+  var class_limits = options.size_limits.sorted()
+  class_limits.dedup()
+  Ladder { modes: copy modes, options, class_limits, peers: Map(), hints: Map() }
 }
 
 // Returns the chain for sending `size` bytes to the peer within the allowance. Call it once for
@@ -484,11 +492,12 @@ pub fn Ladder.ranking(self, peer: Peer, size: Size) -> List<Int> {
   @rungs(peer, size).map(rung => rung.mode)
 }
 
-// Sizes with the same class share their success rates.
+// Sizes with the same class share their success rates. Classes count up from 0, for the smallest.
 pub fn Ladder.size_class(self, size: Size) -> Int {
-  claim 0 <= result <= @options.size_limits.size
+  claim 0 <= result <= @class_limits.size
+  claim result <= @options.size_limits.size
 
-  @options.size_limits.count(limit => size > limit)
+  @class_limits.count(limit => size > limit)
 }
 
 fn Ladder.rungs(self, peer: Peer, size: Size) -> List<Rung> {

@@ -146,7 +146,7 @@ fn Sampler.first_in_line(self, rungs: [Rung], allowance: Duration, is_in_trouble
 }
 
 // Whether the next message may sample this mode.
-fn Sampler.is_hopeful(
+pub fn Sampler.is_hopeful(
   self,
   rung: Rung,
   best: Rung,

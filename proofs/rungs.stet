@@ -102,6 +102,28 @@ proof fn fallback_holds_for_modes<Peer: Key + Copy + Owned>(
   }
 }
 
+// A mode that's worth sampling, and needn't wait, has a rung that the sampler finds hopeful too.
+proof fn hopeful_holds_for_rungs<Peer: Key + Copy + Owned>(
+  ladder: Ladder<Peer>,
+  peer: Peer,
+  size: Size,
+  rungs: [Rung],
+  allowance: Duration,
+) {
+  spec sampler = ladder.sampler_of(peer, size)
+
+  require ladder.is_ranking(peer, size, rungs)
+
+  claim every rung in rungs {
+    if ladder.is_hopeful(peer, size, allowance, rung.mode) {
+      best_that_fits(rungs, allowance) is some(best)
+        and sampler.is_hopeful(rung, best, allowance, ladder.is_in_trouble(peer, size))
+    }
+  }
+
+  first_rung_is_best(ladder, peer, size, rungs, allowance)
+}
+
 proof fn hopeful_has_a_rung<Peer: Key + Copy + Owned>(
   ladder: Ladder<Peer>,
   peer: Peer,
@@ -115,7 +137,7 @@ proof fn hopeful_has_a_rung<Peer: Key + Copy + Owned>(
     ladder.sampler_of(peer, size).has_hopeful(rungs, allowance, ladder.is_in_trouble(peer, size))
   }
 
-  first_rung_is_best(ladder, peer, size, rungs, allowance)
+  hopeful_holds_for_rungs(ladder, peer, size, rungs, allowance)
 }
 
 proof fn line_holds_for_modes<Peer: Key + Copy + Owned>(
@@ -137,7 +159,7 @@ proof fn line_holds_for_modes<Peer: Key + Copy + Owned>(
     sample.mode == mode
   }
 
-  first_rung_is_best(ladder, peer, size, rungs, allowance)
+  hopeful_holds_for_rungs(ladder, peer, size, rungs, allowance)
 }
 
 // This is why `plan` needn't look for a head start without a hint or borrowing.
