@@ -116,6 +116,8 @@ pub proof fn order_and_repeats_change_no_class(a: Ladder<Text>, b: Ladder<Text>,
 
   if size > 0 {
     order_and_repeats_change_no_class(a, b, size - 1)
+
+    // Both ladders take the same step from the size before.
     classes_count_up(a, size - 1, size)
     classes_count_up(b, size - 1, size)
   }
