@@ -1,9 +1,7 @@
 // Gives links head starts, using only the public interface.
 
 import ladder { Chain, Ladder, Mode, Options }
-
-// An attempt to send 9 bytes takes 9 ms, 3 ms and 2 ms.
-const modes: List<Mode> = [8000, 24_000, 36_000].map(speed => Mode { bits_per_second: speed })
+import ./helpers { losses, radio, run, three_modes, total_time }
 
 // Each step is a mode and its attempts. A head start has its mode, and then the steps behind it.
 type Outline = ordinary(List<(Int, Int)>) | head_start(Int, List<(Int, Int)>) | sample(Int)
@@ -17,7 +15,7 @@ fn outline(chain: Chain) -> Outline {
   if chain.is_sample { :sample(steps[0].0) } else { :head_start(steps[0].0, steps[1..]) }
 }
 
-fn unsampled(listed: [Mode] = modes, borrowing: Bool = false) -> Ladder<Text> {
+fn unsampled(listed: [Mode] = three_modes, borrowing: Bool = false) -> Ladder<Text> {
   Ladder<Text>.new(listed, Options { sample_percent: 0, borrowing })
 }
 
@@ -91,7 +89,12 @@ test "a link in trouble gets no head start" {
 
 test "a hint covers modes by speed, and a tie goes to the slower and then the earlier" {
   // The last three all take 3 ms.
-  var rates = unsampled([modes[0], Mode { ..modes[2], overhead: 1ms }, modes[1], modes[1]])
+  var rates = unsampled([
+    three_modes[0],
+    Mode { ..three_modes[2], overhead: 1ms },
+    three_modes[1],
+    three_modes[1],
+  ])
   rates.hint("buoy", each(1, 2, 3))
   expect plan(edit rates) == :head_start(2, [(0, 2)])
 }
@@ -137,7 +140,7 @@ test "a borrowed rate has to beat what's expected of the best mode, and is only 
 }
 
 test "head starts go ahead of samples, which then keep to their share" {
-  var rates = Ladder<Text>.new(modes)
+  var rates = Ladder<Text>.new(three_modes)
   rates.hint("buoy", 1)
   for _ in 0..100 { expect plan(edit rates) == :head_start(1, [(0, 2)]) }
   rates.report("buoy", 9, 1, :delivered)
@@ -148,7 +151,7 @@ test "head starts go ahead of samples, which then keep to their share" {
 }
 
 test "for sampling, a head start is like a message that may not be a sample" {
-  var hinted = Ladder<Text>.new(modes), unhinted = Ladder<Text>.new(modes)
+  var hinted = Ladder<Text>.new(three_modes), unhinted = Ladder<Text>.new(three_modes)
   hinted.hint("buoy", 2)
   for _ in 0..each(1, 7, 50) {
     expect hinted.plan("buoy", 9, 100ms).is_head_start
@@ -160,39 +163,25 @@ test "for sampling, a head start is like a message that may not be a sample" {
 }
 
 test "a hint isn't a link's first use, so it moves nobody's samples" {
-  var hinted = Ladder<Int>.new(modes), unhinted = Ladder<Int>.new(modes)
+  var hinted = Ladder<Int>.new(three_modes), unhinted = Ladder<Int>.new(three_modes)
   for peer in reverse 0..10 { hinted.hint(peer, 0) }
   for n in 0..500 {
     expect hinted.plan(n % 5, 9, 100ms) == unhinted.plan(n % 5, 9, 100ms)
   }
 }
 
-data Totals { time: Duration = 0s, head_starts: Int = 0, delivered: Int = 0 }
+data Totals { time: Duration, head_starts: Int, delivered: Int }
 
-// Sends ten messages by a radio with eight modes, of which only the slowest few may work.
+// Sends ten messages by the radio, of whose eight modes only the slowest few may work.
 fn send_ten(hint: Int?, working_modes: Int) -> Totals {
-  var rates = unsampled([6, 9, 12, 18, 24, 36, 48, 54].map(megabits => Mode {
-    bits_per_second: megabits * 1_000_000,
-    overhead: 150us,
-  }))
-
+  var rates = unsampled(radio)
   if hint is some(mode) { rates.hint("buoy", mode) }
-  var totals = Totals {}
-  for _ in 0..10 {
-    chain = rates.plan("buoy", 1500, 20ms)
-    if chain.is_head_start { totals.head_starts += 1 }
-    for step in chain.steps.flat_map(step => List.filled(step.attempts, step)) {
-      is_delivered = step.mode < working_modes
-      rates.report("buoy", 1500, step.mode, if is_delivered { :delivered } else { :lost })
-      totals.time += step.attempt_time
-      if is_delivered {
-        totals.delivered += 1
-        break
-      }
-    }
+  log = run(edit rates, 10, 20ms, mode => mode < working_modes, size: 1500)
+  Totals {
+    time: total_time(log),
+    head_starts: log.count(sent => sent.is_head_start),
+    delivered: log.size - losses(log),
   }
-
-  totals
 }
 
 test "a hint speeds up a new peer's first ten messages, even if it's too hopeful" {

@@ -1,33 +1,13 @@
 // Sends messages by README.md's modem, with allowances that have little room beside its slow mode.
 
-import ladder { Ladder, Mode, Options, Outcome }
-
-// An attempt to send 200 bytes takes about 707 ms, 207 ms and 82 ms.
-const modem: List<Mode> =
-  [2400, 9600, 38_400].map(speed => Mode { bits_per_second: speed, overhead: 40ms })
-
-// Returns whether the message was delivered.
-fn send(
-  edit rates: Ladder<Text>,
-  allowance: Duration,
-  working: [Int],
-  may_sample: Bool = true,
-) -> Bool {
-  for step in rates.plan("buoy", 200, allowance, may_sample).steps {
-    for _ in 0..step.attempts {
-      rates.report("buoy", 200, step.mode, if working.has(step.mode) { :delivered } else { :lost })
-      if working.has(step.mode) { return true }
-    }
-  }
-
-  false
-}
+import ladder { Ladder, Options, Outcome }
+import ./helpers { modem, only_slow_works, send }
 
 test "hopeless messages don't get the others risked on dead modes" {
   var rates = Ladder<Text>.new(modem), lost = 0
   for _ in 0..10_000 {
-    expect not send(edit rates, 600ms, [0], may_sample: false)
-    if not send(edit rates, 750ms, [0]) { lost += 1 }
+    expect send(edit rates, 600ms, only_slow_works, size: 200, may_sample: false).is_lost
+    if send(edit rates, 750ms, only_slow_works, size: 200).is_lost { lost += 1 }
   }
 
   expect 180 <= lost <= 200

@@ -1,10 +1,10 @@
 // Requests samples, using only the public interface.
 
 import ladder { Chain, Ladder, Mode, Options }
+import ./helpers { radio, send, three_modes }
 
 // An attempt to send 9 bytes takes 9 ms, 3 ms, 2 ms and 1 ms.
-const modes: List<Mode> =
-  [8000, 24_000, 36_000, 72_000].map(speed => Mode { bits_per_second: speed })
+const modes: List<Mode> = three_modes + [Mode { bits_per_second: 72_000 }]
 
 // The buoy has had one delivery, in this mode.
 fn started(best: Int = 0, options: Options = Options {}) -> Ladder<Text> {
@@ -222,24 +222,15 @@ test "a request for a waiting mode stands until a sample is safe, or the wait is
 
 // After a fade, only modes 0 to 4 of eight work again. Returns the samples until mode 4 leads.
 fn samples_to_recover(request: Int?) -> List<Int> {
-  var rates = Ladder<Text>.new([6, 9, 12, 18, 24, 36, 48, 54].map(megabits => Mode {
-    bits_per_second: megabits * 1_000_000,
-    overhead: 150us,
-  }))
-
+  var rates = Ladder<Text>.new(radio)
   for mode in reverse 1..8 { rates.report("buoy", 1500, mode, :lost) }
   rates.report("buoy", 1500, 0, :delivered)
   if request is some(mode) { rates.request_sample("buoy", 1500, mode) }
 
   var sampled = List<Int>()
   for _ in 0..1000 {
-    chain = rates.plan("buoy", 1500, 20ms)
-    if chain.is_sample { sampled.push(chain.steps[0].mode) }
-    for mode in chain.steps.flat_map(step => List.filled(step.attempts, step.mode)) {
-      rates.report("buoy", 1500, mode, if mode <= 4 { :delivered } else { :lost })
-      if mode <= 4 { break }
-    }
-
+    sent = send(edit rates, 20ms, mode => mode <= 4, size: 1500)
+    if sent.is_sample { sampled.push(sent.first_mode) }
     if rates.ranking("buoy", 1500)[0] == 4 { return sampled }
   }
 

@@ -1,9 +1,8 @@
 // Lists the same size limits in two ways, and checks that nothing tells the ladders apart.
 
-import ladder { Ladder, Mode, Options, Outcome }
+import ladder { Ladder, Options, Outcome }
 import random
-
-const modes: List<Mode> = [8000, 24_000, 36_000].map(speed => Mode { bits_per_second: speed })
+import ./helpers { three_modes }
 
 // There are so few sizes that limits often repeat, and messages often fall right on one.
 const size_count = 12
@@ -25,7 +24,7 @@ test "neither the order of the size limits nor a repeat changes a class or a cha
     size = rng.below(size_count + 1)
     expect listed.plan(peer, size, 1s) == tidied.plan(peer, size, 1s)
 
-    mode = rng.below(modes.size)
+    mode = rng.below(three_modes.size)
     outcome: Outcome = if rng.chance(0.5) { :delivered } else { :lost }
     listed.report(peer, size, mode, outcome)
     tidied.report(peer, size, mode, outcome)
@@ -34,5 +33,5 @@ test "neither the order of the size limits nor a repeat changes a class or a cha
 
 fn ladder_with(limits: [Int]) -> Ladder<Int> {
   size_limits = limits.map(limit => Size(limit))
-  Ladder<Int>.new(modes, Options { size_limits, borrowing: true })
+  Ladder<Int>.new(three_modes, Options { size_limits, borrowing: true })
 }
