@@ -1,13 +1,6 @@
-const slow = 0
-const medium = 1
-const fast = 2
-
-// An attempt to send 1000 bytes takes 9 ms, 3 ms and 2 ms.
-const three_modes: List<Mode> = [
-  Mode { bits_per_second: 1_000_000, overhead: 1ms },
-  Mode { bits_per_second: 4_000_000, overhead: 1ms },
-  Mode { bits_per_second: 8_000_000, overhead: 1ms },
-]
+import ./tests/helpers {
+  fast, medium, modes_of, outline, planned, samples_in, slow, taught, teach, three_with_overhead,
+}
 
 test "a ladder needs a mode" {
   expect Ladder<Text>.new([]) fails :no_modes
@@ -15,26 +8,26 @@ test "a ladder needs a mode" {
 }
 
 test "a report counts only for its own peer, size class and mode" {
-  var ladder = Ladder<Text>.new(three_modes)
-  ladder.report("buoy", 1000, fast, :delivered)
+  var rates = Ladder<Text>.new(three_with_overhead)
+  rates.report("buoy", 1000, fast, :delivered)
   counted = Stats { attempts: 1, deliveries: 1, success_ppm: 1_000_000 }
-  expect ladder.stats("buoy", each(257, 1000, 1024), fast) == counted
-  expect ladder.stats("buoy", each(256, 1025), fast) == Stats {}
-  expect ladder.stats("buoy", 1000, each(slow, medium)) == Stats {}
-  expect ladder.stats("mast", 1000, fast) == Stats {}
+  expect rates.stats("buoy", each(257, 1000, 1024), fast) == counted
+  expect rates.stats("buoy", each(256, 1025), fast) == Stats {}
+  expect rates.stats("buoy", 1000, each(slow, medium)) == Stats {}
+  expect rates.stats("mast", 1000, fast) == Stats {}
 }
 
 test "a mode that isn't listed is refused" {
-  var ladder = Ladder<Text>.new(three_modes)
+  var rates = Ladder<Text>.new(three_with_overhead)
   mode = each(-1, 3)
-  expect ladder.report("buoy", 1000, mode, :lost) fails :unknown_mode(_)
-  expect ladder.stats("buoy", 1000, mode) fails :unknown_mode(_)
-  expect ladder.peers.is_empty()
+  expect rates.report("buoy", 9, mode, :lost) fails :unknown_mode(_)
+  expect rates.stats("buoy", 9, mode) fails :unknown_mode(_)
+  expect rates.peers.is_empty()
   expect "{Problem.unknown_mode(mode)}" == "the ladder has no mode {mode}"
 }
 
 test "the default options are those in the README" {
-  expect Ladder<Text>.new(three_modes).options == Options {
+  expect Ladder<Text>.new(three_with_overhead).options == Options {
     sample_percent: 10,
     attempts_per_mode: 2,
     memory: 50,
@@ -53,58 +46,37 @@ test "speeds, overheads and options are accepted over their whole ranges, and no
 }
 
 test "each default size class ends at four times the size of the one before" {
-  ladder = Ladder<Text>.new(three_modes)
+  rates = Ladder<Text>.new(three_with_overhead)
   class = each(0..7)
   limit = 16 * 4.pow(class)
-  expect ladder.size_class(limit) == class and ladder.size_class(limit + 1) == class + 1
-  expect ladder.size_class(0) == 0 and ladder.size_class(1 << 56) == 7
+  expect rates.size_class(limit) == class and rates.size_class(limit + 1) == class + 1
+  expect rates.size_class(0) == 0 and rates.size_class(1 << 56) == 7
 }
 
 test "size limits can be in any order, or left out" {
-  unsorted = Ladder<Int>.new(three_modes, Options { size_limits: [100, 10] })
+  unsorted = Ladder<Int>.new(three_with_overhead, Options { size_limits: [100, 10] })
   expect [0, 10, 11, 100, 101].map(size => unsorted.size_class(size)) == [0, 0, 1, 1, 2]
-  unlimited = Ladder<Int>.new(three_modes, Options { size_limits: [] })
+  unlimited = Ladder<Int>.new(three_with_overhead, Options { size_limits: [] })
   expect unlimited.size_class(each(0, 65_537, 1 << 56)) == 0
 }
 
 test "a repeated size limit takes no class number" {
   size_limits: List<Size> = each([16, 64], [16, 64, 64], [64, 16, 64], [16, 16, 64])
-  ladder = Ladder<Int>.new(three_modes, Options { size_limits })
-  expect [0, 16, 17, 64, 65].map(size => ladder.size_class(size)) == [0, 0, 1, 1, 2]
+  rates = Ladder<Int>.new(three_with_overhead, Options { size_limits })
+  expect [0, 16, 17, 64, 65].map(size => rates.size_class(size)) == [0, 0, 1, 1, 2]
 }
 
 test "the memory option sets how fast a rate moves" {
-  var ladder = Ladder<Text>.new(three_modes, Options { memory: 4 })
-  for _ in 0..100 { ladder.report("buoy", 1000, fast, :delivered) }
-  ladder.report("buoy", 1000, fast, :lost)
-  expect ladder.stats("buoy", 1000, fast).success_ppm / 10 is 74_999 | 75_000
-}
-
-// Reports 100 attempts for the buoy, of which this many are delivered, evenly spread.
-fn teach(edit ladder: Ladder<Text>, mode: Int, percent: Int, size: Size = 1000) {
-  for n in 0..100 {
-    is_delivered = (n + 1) * percent / 100 > n * percent / 100
-    ladder.report("buoy", size, mode, if is_delivered { :delivered } else { :lost })
-  }
-}
-
-fn taught(
-  slow_percent: Int,
-  medium_percent: Int,
-  fast_percent: Int,
-  options: Options = Options {},
-) -> Ladder<Text> {
-  var ladder = Ladder<Text>.new(three_modes, options)
-  teach(edit ladder, slow, slow_percent)
-  teach(edit ladder, medium, medium_percent)
-  teach(edit ladder, fast, fast_percent)
-  ladder
+  var rates = Ladder<Text>.new(three_with_overhead, Options { memory: 4 })
+  for _ in 0..100 { rates.report("buoy", 9, fast, :delivered) }
+  rates.report("buoy", 9, fast, :lost)
+  expect rates.stats("buoy", 9, fast).success_ppm / 10 is 74_999 | 75_000
 }
 
 test "modes are ranked by useful throughput, and not by speed or reliability" {
-  expect taught(100, 90, 70).ranking("buoy", 1000) == [fast, medium, slow]
-  expect taught(100, 90, 50).ranking("buoy", 1000) == [medium, fast, slow]
-  expect taught(100, 30, 10).ranking("buoy", 1000) == [slow, medium, fast]
+  expect taught(100, 90, 70).ranking("buoy", 9) == [fast, medium, slow]
+  expect taught(100, 90, 50).ranking("buoy", 9) == [medium, fast, slow]
+  expect taught(100, 30, 10).ranking("buoy", 9) == [slow, medium, fast]
 }
 
 test "overhead counts for more in a small message" {
@@ -113,33 +85,25 @@ test "overhead counts for more in a small message" {
     Mode { bits_per_second: 8_000_000, overhead: 1ms },
   ]
 
-  var ladder = Ladder<Text>.new(modes, Options { size_limits: [] })
-  teach(edit ladder, 0, 100)
-  teach(edit ladder, 1, 100)
-  expect ladder.ranking("buoy", each(0, 128)) == [0, 1]
-  expect ladder.ranking("buoy", 129) == [1, 0]
+  var rates = Ladder<Text>.new(modes, Options { size_limits: [] })
+  teach(edit rates, 0, 100)
+  teach(edit rates, 1, 100)
+  expect rates.ranking("buoy", each(0, 128)) == [0, 1]
+  expect rates.ranking("buoy", 129) == [1, 0]
 }
 
 test "untried modes rank below those that deliver and above dead ones, slowest first" {
-  var ladder = Ladder<Text>.new(three_modes)
-  expect ladder.ranking("buoy", 1000) == [slow, medium, fast]
-  teach(edit ladder, slow, 0)
-  teach(edit ladder, fast, 1)
-  expect ladder.ranking("buoy", 1000) == [fast, medium, slow]
-  expect Ladder<Text>.new(three_modes.reversed()).ranking("buoy", 1000) == [2, 1, 0]
-}
-
-// Returns each step's mode and attempts.
-fn outline(chain: Chain) -> List<(Int, Int)> { chain.steps.map(step => (step.mode, step.attempts)) }
-
-// Plans 1000 bytes for the buoy.
-fn planned(take ladder: Ladder<Text>, allowance: Duration) -> List<(Int, Int)> {
-  outline(ladder.plan("buoy", 1000, allowance))
+  var rates = Ladder<Text>.new(three_with_overhead)
+  expect rates.ranking("buoy", 9) == [slow, medium, fast]
+  teach(edit rates, slow, 0)
+  teach(edit rates, fast, 1)
+  expect rates.ranking("buoy", 9) == [fast, medium, slow]
+  expect Ladder<Text>.new(three_with_overhead.reversed()).ranking("buoy", 9) == [2, 1, 0]
 }
 
 test "a chain falls back from the best mode to the safest" {
-  var ladder = taught(100, 90, 70)
-  chain = ladder.plan("buoy", 1000, 1s)
+  var rates = taught(100, 90, 70)
+  chain = rates.plan("buoy", 9, 1s)
   expect chain.steps == [
     Step { mode: fast, attempts: 2, attempt_time: 2ms },
     Step { mode: medium, attempts: 2, attempt_time: 3ms },
@@ -150,14 +114,14 @@ test "a chain falls back from the best mode to the safest" {
 }
 
 test "a shorter allowance drops retries before it drops the safest mode" {
-  ladder = taught(100, 90, 70)
-  expect planned(ladder, 28ms) == [(fast, 2), (medium, 2), (slow, 2)]
-  expect planned(ladder, 28ms - 1us) == [(fast, 2), (medium, 2), (slow, 1)]
-  expect planned(ladder, 16ms) == [(fast, 2), (medium, 1), (slow, 1)]
-  expect planned(ladder, 11ms) == [(fast, 1), (slow, 1)]
-  expect planned(ladder, 10ms) == [(fast, 2), (medium, 2)]
-  expect planned(ladder, 5ms) == [(fast, 1), (medium, 1)]
-  expect planned(ladder, 2ms) == [(fast, 1)]
+  rates = taught(100, 90, 70)
+  expect planned(rates, 28ms) == [(fast, 2), (medium, 2), (slow, 2)]
+  expect planned(rates, 28ms - 1us) == [(fast, 2), (medium, 2), (slow, 1)]
+  expect planned(rates, 16ms) == [(fast, 2), (medium, 1), (slow, 1)]
+  expect planned(rates, 11ms) == [(fast, 1), (slow, 1)]
+  expect planned(rates, 10ms) == [(fast, 2), (medium, 2)]
+  expect planned(rates, 5ms) == [(fast, 1), (medium, 1)]
+  expect planned(rates, 2ms) == [(fast, 1)]
 }
 
 test "a message that no mode can send in time is refused" {
@@ -166,15 +130,15 @@ test "a message that no mode can send in time is refused" {
 }
 
 test "a new peer starts in the slowest mode that fits" {
-  ladder = Ladder<Text>.new(three_modes)
-  expect planned(ladder, 1s) == [(slow, 2), (medium, 2)]
-  expect planned(ladder, 8ms) == [(medium, 2), (fast, 1)]
+  rates = Ladder<Text>.new(three_with_overhead)
+  expect planned(rates, 1s) == [(slow, 2), (medium, 2)]
+  expect planned(rates, 8ms) == [(medium, 2), (fast, 1)]
 }
 
 test "the slowest mode is a last resort, even if it looks dead, but takes no time from others" {
-  ladder = taught(0, 70, 90)
-  expect planned(ladder, 1s) == [(fast, 2), (medium, 2), (slow, 2)]
-  expect planned(ladder, 11ms) == [(fast, 2), (medium, 2)]
+  rates = taught(0, 70, 90)
+  expect planned(rates, 1s) == [(fast, 2), (medium, 2), (slow, 2)]
+  expect planned(rates, 11ms) == [(fast, 2), (medium, 2)]
 }
 
 test "a worse mode doesn't go before the safest" {
@@ -183,66 +147,58 @@ test "a worse mode doesn't go before the safest" {
 
 // Teaches each mode its percent, and then loses four attempts in one more mode that never fits.
 fn troubled(listed: [Mode], percents: [Int]) -> Ladder<Text> {
-  var ladder = Ladder<Text>.new(listed + [Mode { bits_per_second: 1 }])
-  for mode, percent in percents { teach(edit ladder, mode, percent) }
-  for _ in 0..4 { ladder.report("buoy", 1000, listed.size, :lost) }
-  ladder
+  var rates = Ladder<Text>.new(listed + [Mode { bits_per_second: 1 }])
+  for mode, percent in percents { teach(edit rates, mode, percent) }
+  for _ in 0..4 { rates.report("buoy", 9, listed.size, :lost) }
+  rates
 }
 
 test "in trouble, time is only set aside once for a last resort that's also the safest" {
-  ladder = troubled(three_modes, [100, 90, 70])
-  expect planned(ladder, 14ms) == [(fast, 2), (slow, 1)]
-  expect planned(ladder, 20ms) == [(fast, 2), (medium, 2), (slow, 1)]
+  rates = troubled(three_with_overhead, [100, 90, 70])
+  expect planned(rates, 14ms) == [(fast, 2), (slow, 1)]
+  expect planned(rates, 20ms) == [(fast, 2), (medium, 2), (slow, 1)]
 }
 
 test "in trouble, a last resort that's also the runner-up keeps that step" {
   // These take 1 ms, 4 ms and 20 ms.
-  ladder = troubled(
+  rates = troubled(
     [
-      Mode { bits_per_second: 8_000_000 },
-      Mode { bits_per_second: 2_000_000 },
-      Mode { bits_per_second: 4_000_000, overhead: 18ms },
+      Mode { bits_per_second: 72_000 },
+      Mode { bits_per_second: 18_000 },
+      Mode { bits_per_second: 36_000, overhead: 18ms },
     ],
     [50, 40, 100],
   )
 
-  expect planned(ladder, 1s) == [(0, 2), (1, 2), (2, 2)]
-  expect planned(ladder, 25ms) == [(0, 1), (1, 1), (2, 1)]
-  expect planned(ladder, 24ms) == [(0, 2), (1, 2)]
+  expect planned(rates, 1s) == [(0, 2), (1, 2), (2, 2)]
+  expect planned(rates, 25ms) == [(0, 1), (1, 1), (2, 1)]
+  expect planned(rates, 24ms) == [(0, 2), (1, 2)]
 }
 
 test "in trouble, time is set aside for the higher ranked of two equally slow modes" {
-  twins = three_modes + [three_modes[slow]]
+  twins = three_with_overhead + [three_with_overhead[slow]]
   expect planned(troubled(twins, [10, 100, 90, 20]), 11ms) == [(fast, 1), (3, 1)]
   expect planned(troubled(twins, [0, 100, 90, 0]), 11ms) == [(fast, 1), (slow, 1)]
 }
 
 test "in trouble, the last resort has to fit after both a sample and the best" {
-  var ladder = troubled(three_modes, [0, 90, 10])
-  expect outline(samples(edit ladder, 20, 14ms)[0]) == [(fast, 1), (medium, 1), (slow, 1)]
-  expect outline(samples(edit ladder, 20, 13ms)[0]) == [(fast, 1), (medium, 2)]
+  var rates = troubled(three_with_overhead, [0, 90, 10])
+  expect outline(samples_in(edit rates, 20, 14ms)[0].chain) == [(fast, 1), (medium, 1), (slow, 1)]
+  expect outline(samples_in(edit rates, 20, 13ms)[0].chain) == [(fast, 1), (medium, 2)]
 }
 
 test "huge sizes, allowances and attempt counts are planned exactly" {
   modes = [Mode { bits_per_second: 1 }, Mode { bits_per_second: Int.max_value() }]
-  var ladder = Ladder<Int>.new(modes, Options { attempts_per_mode: Int.max_value() })
+  var rates = Ladder<Int>.new(modes, Options { attempts_per_mode: Int.max_value() })
   longest = Duration.from_seconds(Int.max_value())
-  expect ladder.plan(7, 0, longest).steps
-    == [Step { mode: 0, attempts: 1 << 60, attempt_time: 1us }]
-  expect ladder.plan(7, 1 << 56, 1s).steps
+  expect rates.plan(7, 0, longest).steps == [Step { mode: 0, attempts: 1 << 60, attempt_time: 1us }]
+  expect rates.plan(7, 1 << 56, 1s).steps
     == [Step { mode: 1, attempts: 15, attempt_time: 62_501us }]
 }
 
-// Plans this many messages of 1000 bytes for the buoy, and returns the chains that are samples.
-fn samples(edit ladder: Ladder<Text>, messages: Int, allowance: Duration = 1s) -> List<Chain> {
-  var chains = List<Chain>()
-  for _ in 0..messages { chains.push(ladder.plan("buoy", 1000, allowance)) }
-  chains.filter(chain => chain.is_sample)
-}
-
 test "a sample is one attempt, with the usual fallback behind it" {
-  var ladder = taught(100, 90, 10)
-  expect samples(edit ladder, 20)[0].steps == [
+  var rates = taught(100, 90, 10)
+  expect samples_in(edit rates, 20)[0].chain.steps == [
     Step { mode: fast, attempts: 1, attempt_time: 2ms },
     Step { mode: medium, attempts: 2, attempt_time: 3ms },
     Step { mode: slow, attempts: 2, attempt_time: 9ms },
@@ -251,72 +207,72 @@ test "a sample is one attempt, with the usual fallback behind it" {
 
 test "sampling uses most of its share, and no more" {
   (percent, least) = each((0, 0), (1, 18), (10, 170), (25, 370))
-  var ladder = taught(100, 0, 0, Options { sample_percent: percent })
-  expect least <= samples(edit ladder, 2000).size <= 20 * percent
+  var rates = taught(100, 0, 0, Options { sample_percent: percent })
+  expect least <= samples_in(edit rates, 2000).size <= 20 * percent
 }
 
 test "a link goes on sampling about 9% of its messages by default, with the modes in turn" {
-  var ladder = taught(100, 0, 0)
+  var rates = taught(100, 0, 0)
   for _ in 0..70 {
-    sampled = samples(edit ladder, 1000).map(chain => chain.steps[0].mode)
+    sampled = modes_of(samples_in(edit rates, 1000))
     expect 85 <= sampled.size <= 100
     expect every at in 1..sampled.size { sampled[at] != sampled[at - 1] }
   }
 }
 
 test "a share of 100% samples about half of the messages" {
-  var ladder = taught(100, 0, 0, Options { sample_percent: 100 })
-  expect 900 <= samples(edit ladder, 2000).size <= 1100
+  var rates = taught(100, 0, 0, Options { sample_percent: 100 })
+  expect 900 <= samples_in(edit rates, 2000).size <= 1100
 }
 
 test "the modes that could win take turns, quickest first" {
-  var ladder = taught(100, 0, 0)
-  sampled = samples(edit ladder, 100).map(chain => chain.steps[0].mode)
+  var rates = taught(100, 0, 0)
+  sampled = modes_of(samples_in(edit rates, 100))
   expect sampled[..4] == [fast, medium, fast, medium]
 }
 
 test "a mode is sampled only if perfect delivery would beat the best" {
   // Perfect delivery in the medium mode matches two deliveries in three in the fast one.
   var ahead = taught(0, 0, 70), behind = taught(0, 0, 60)
-  expect samples(edit ahead, 100).is_empty()
-  expect Set.of(samples(edit behind, 100).map(chain => chain.steps[0].mode)) == Set.of([medium])
+  expect samples_in(edit ahead, 100).is_empty()
+  expect Set.of(modes_of(samples_in(edit behind, 100))) == Set.of([medium])
 }
 
 test "a mode that could only tie with the best isn't sampled" {
-  var ladder = Ladder<Text>.new([three_modes[fast], three_modes[fast]])
-  teach(edit ladder, 0, 100)
-  expect samples(edit ladder, 100).is_empty()
+  var rates = Ladder<Text>.new([three_with_overhead[fast], three_with_overhead[fast]])
+  teach(edit rates, 0, 100)
+  expect samples_in(edit rates, 100).is_empty()
 }
 
 test "a sample can have the whole of a tight allowance" {
-  var ladder = taught(100, 100, 0)
-  expect samples(edit ladder, 20, 3ms)[0].steps
+  var rates = taught(100, 100, 0)
+  expect samples_in(edit rates, 20, 3ms)[0].chain.steps
     == [Step { mode: fast, attempts: 1, attempt_time: 2ms }]
 }
 
 test "a message can be kept from sampling, and unused share isn't saved for a burst" {
-  var ladder = taught(100, 0, 0)
+  var rates = taught(100, 0, 0)
   for _ in 0..500 {
-    expect not ladder.plan("buoy", 1000, 1s, may_sample: false).is_sample
+    expect not rates.plan("buoy", 9, 1s, may_sample: false).is_sample
   }
 
-  expect samples(edit ladder, 10).size == 1
+  expect samples_in(edit rates, 10).size == 1
 }
 
 test "refused messages earn no samples, and planning counts no attempts" {
-  var ladder = Ladder<Text>.new(three_modes)
-  for _ in 0..50 { expect ladder.plan("buoy", 1000, 1ms) fails :no_mode_fits }
-  expect ladder.peers.is_empty()
-  expect samples(edit ladder, 9).is_empty()
-  expect not samples(edit ladder, 50).is_empty()
-  expect ladder.stats("buoy", 1000, each(slow, medium, fast)) == Stats {}
+  var rates = Ladder<Text>.new(three_with_overhead)
+  for _ in 0..50 { expect rates.plan("buoy", 9, 1ms) fails :no_mode_fits }
+  expect rates.peers.is_empty()
+  expect samples_in(edit rates, 9).is_empty()
+  expect not samples_in(edit rates, 50).is_empty()
+  expect rates.stats("buoy", 9, each(slow, medium, fast)) == Stats {}
 }
 
 test "traffic with a rhythm doesn't hide a mode from sampling" {
-  var ladder = taught(100, 0, 0), sampled = Set<Int>()
+  var rates = taught(100, 0, 0), sampled = Set<Int>()
   roomy_turn = each(0, 1)
   for n in 0..200 {
-    chain = ladder.plan("buoy", 1000, if n % 2 == roomy_turn { 1s } else { 3ms })
+    chain = rates.plan("buoy", 9, if n % 2 == roomy_turn { 1s } else { 3ms })
     if chain.is_sample { sampled.add(chain.steps[0].mode) }
   }
 
@@ -324,19 +280,19 @@ test "traffic with a rhythm doesn't hide a mode from sampling" {
 }
 
 test "a forgotten peer starts over, and the others don't" {
-  var ladder = taught(100, 90, 70)
-  ladder.report("buoy", 10, fast, :delivered)
-  ladder.report("mast", 1000, medium, :delivered)
-  ladder.forget("buoy")
-  ladder.forget("nobody")
-  expect ladder.peers.keys() == ["mast"]
-  expect ladder.ranking("buoy", each(10, 1000)) == [slow, medium, fast]
-  expect ladder.ranking("mast", 1000) == [medium, slow, fast]
+  var rates = taught(100, 90, 70)
+  rates.report("buoy", 1000, fast, :delivered)
+  rates.report("mast", 9, medium, :delivered)
+  rates.forget("buoy")
+  rates.forget("nobody")
+  expect rates.peers.keys() == ["mast"]
+  expect rates.ranking("buoy", each(9, 1000)) == [slow, medium, fast]
+  expect rates.ranking("mast", 9) == [medium, slow, fast]
 }
 
 test "success rates decide the ranking, however short the attempts are" {
-  var ladder = Ladder<Text>.new([Mode { bits_per_second: 1000 }, Mode { bits_per_second: 1000 }])
-  teach(edit ladder, 0, 60, size: 0)
-  teach(edit ladder, 1, 100, size: 0)
-  expect ladder.ranking("buoy", 0) == [1, 0]
+  var rates = Ladder<Text>.new([Mode { bits_per_second: 1000 }, Mode { bits_per_second: 1000 }])
+  teach(edit rates, 0, 60, size: 0)
+  teach(edit rates, 1, 100, size: 0)
+  expect rates.ranking("buoy", 0) == [1, 0]
 }

@@ -2,7 +2,8 @@
 
 import ladder { Ladder, Options }
 import ./helpers {
-  Sent, all_work, fast, losses, medium, none_works, only_slow_works, run, send, slow, three_modes,
+  planned, Sent, all_work, fast, losses, medium, none_works, only_slow_works, run, send, slow,
+  three_modes,
 }
 
 fn is_ordinary_in(sent: Sent, mode: Int) -> Bool { not sent.is_sample and sent.first_mode == mode }
@@ -71,11 +72,6 @@ fn with_old_failure(options: Options) -> Ladder<Text> {
   rates.report("buoy", 9, medium, :delivered)
   for _ in 0..1000 { rates.report("buoy", 9, fast, :delivered) }
   rates
-}
-
-// Returns each step's mode and attempts.
-fn planned(take rates: Ladder<Text>, allowance: Duration) -> List<(Int, Int)> {
-  rates.plan("buoy", 9, allowance).steps.map(step => (step.mode, step.attempts))
 }
 
 test "time is set aside for the last resort only while a link is in trouble" {

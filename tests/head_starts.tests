@@ -1,15 +1,15 @@
 // Gives links head starts, using only the public interface.
 
 import ladder { Chain, Ladder, Mode, Options }
-import ./helpers { losses, radio, run, three_modes, total_time }
+import ./helpers { losses, outline, radio, run, three_modes, total_time }
 
-// Each step is a mode and its attempts. A head start has its mode, and then the steps behind it.
-type Outline = ordinary(List<(Int, Int)>) | head_start(Int, List<(Int, Int)>) | sample(Int)
+// A chain's kind, with its outline. A head start has its mode, and then the steps behind it.
+type Kind = ordinary(List<(Int, Int)>) | head_start(Int, List<(Int, Int)>) | sample(Int)
 
-const plain: Outline = :ordinary([(0, 2), (1, 2)])
+const plain: Kind = :ordinary([(0, 2), (1, 2)])
 
-fn outline(chain: Chain) -> Outline {
-  steps = chain.steps.map(step => (step.mode, Int(step.attempts)))
+fn kind_of(chain: Chain) -> Kind {
+  steps = outline(chain)
   if not chain.is_sample and not chain.is_head_start { return :ordinary(steps) }
   expect chain.is_sample != chain.is_head_start and steps[0].1 == 1
   if chain.is_sample { :sample(steps[0].0) } else { :head_start(steps[0].0, steps[1..]) }
@@ -20,23 +20,23 @@ fn unsampled(listed: [Mode] = three_modes, borrowing: Bool = false) -> Ladder<Te
 }
 
 // Plans a message for the buoy.
-fn plan(edit rates: Ladder<Text>, allowance: Duration = 100ms, size: Size = 9) -> Outline {
-  outline(rates.plan("buoy", size, allowance))
+fn next_kind(edit rates: Ladder<Text>, allowance: Duration = 100ms, size: Size = 9) -> Kind {
+  kind_of(rates.plan("buoy", size, allowance))
 }
 
 test "a hint gives a head start at any size, if there's also time for the best mode" {
   var rates = unsampled()
   rates.hint("buoy", 2)
-  for _ in 0..2 { expect plan(edit rates) == :head_start(2, [(0, 2)]) }
-  expect plan(edit rates, 11ms) == :head_start(2, [(0, 1)])
-  expect plan(edit rates, 11ms - 1us) == :ordinary([(0, 1)])
-  expect plan(edit rates, 10ms) == :ordinary([(0, 1)])
-  expect plan(edit rates, 8ms) == :head_start(2, [(1, 2)])
-  expect plan(edit rates, 4ms) == :ordinary([(1, 1)])
-  expect plan(edit rates, 1ms) fails :no_mode_fits
-  expect plan(edit rates, 1000ms, size: 90) == :head_start(2, [(0, 2)])
-  expect outline(rates.plan("buoy", 9, 100ms, may_sample: false)) == plain
-  expect outline(rates.plan("mast", 9, 100ms)) == plain
+  for _ in 0..2 { expect next_kind(edit rates) == :head_start(2, [(0, 2)]) }
+  expect next_kind(edit rates, 11ms) == :head_start(2, [(0, 1)])
+  expect next_kind(edit rates, 11ms - 1us) == :ordinary([(0, 1)])
+  expect next_kind(edit rates, 10ms) == :ordinary([(0, 1)])
+  expect next_kind(edit rates, 8ms) == :head_start(2, [(1, 2)])
+  expect next_kind(edit rates, 4ms) == :ordinary([(1, 1)])
+  expect next_kind(edit rates, 1ms) fails :no_mode_fits
+  expect next_kind(edit rates, 1000ms, size: 90) == :head_start(2, [(0, 2)])
+  expect kind_of(rates.plan("buoy", 9, 100ms, may_sample: false)) == plain
+  expect kind_of(rates.plan("mast", 9, 100ms)) == plain
 
   expect rates.ranking("buoy", 9) == [0, 1, 2]
   stats = rates.stats("buoy", 9, each(0..3))
@@ -47,19 +47,19 @@ test "a delivery in the hinted mode ends its head start" {
   var rates = unsampled()
   rates.hint("buoy", 2)
   rates.report("buoy", 9, 2, :delivered)
-  expect plan(edit rates) == :ordinary([(2, 2), (0, 2)])
+  expect next_kind(edit rates) == :ordinary([(2, 2), (0, 2)])
 }
 
 test "each loss moves the head start down a mode, and hinting again doesn't bring it back" {
   var rates = unsampled()
   rates.hint("buoy", 2)
   rates.report("buoy", 9, 2, :lost)
-  expect plan(edit rates) == :head_start(1, [(0, 2)])
+  expect next_kind(edit rates) == :head_start(1, [(0, 2)])
   rates.hint("buoy", 2)
-  expect plan(edit rates) == :head_start(1, [(0, 2)])
-  expect plan(edit rates, 11ms) == :ordinary([(0, 1), (2, 1)])
+  expect next_kind(edit rates) == :head_start(1, [(0, 2)])
+  expect next_kind(edit rates, 11ms) == :ordinary([(0, 1), (2, 1)])
   rates.report("buoy", 9, 1, :lost)
-  expect plan(edit rates) == plain
+  expect next_kind(edit rates) == plain
 }
 
 test "a hint lasts until a known mode replaces it, or its own peer is forgotten" {
@@ -67,24 +67,24 @@ test "a hint lasts until a known mode replaces it, or its own peer is forgotten"
   rates.hint("buoy", 2)
   rates.hint("buoy", 1)
   rates.hint("mast", 2)
-  expect plan(edit rates) == :head_start(1, [(0, 2)])
+  expect next_kind(edit rates) == :head_start(1, [(0, 2)])
   expect rates.hint("buoy", 3) fails :unknown_mode(3)
   expect rates.hint("buoy", -1) fails :unknown_mode(-1)
-  expect plan(edit rates) == :head_start(1, [(0, 2)])
+  expect next_kind(edit rates) == :head_start(1, [(0, 2)])
   rates.forget("buoy")
-  expect plan(edit rates) == plain
-  expect outline(rates.plan("mast", 9, 100ms)) == :head_start(2, [(0, 2)])
+  expect next_kind(edit rates) == plain
+  expect kind_of(rates.plan("mast", 9, 100ms)) == :head_start(2, [(0, 2)])
 }
 
 test "a link in trouble gets no head start" {
   var rates = unsampled()
   rates.hint("buoy", 2)
   for _ in 0..3 { rates.report("buoy", 9, 0, :lost) }
-  expect plan(edit rates) == :head_start(2, [(1, 2), (0, 2)])
+  expect next_kind(edit rates) == :head_start(2, [(1, 2), (0, 2)])
   rates.report("buoy", 9, 0, :lost)
-  expect plan(edit rates) == :ordinary([(1, 2), (2, 2), (0, 2)])
+  expect next_kind(edit rates) == :ordinary([(1, 2), (2, 2), (0, 2)])
   rates.report("buoy", 9, 0, :delivered)
-  expect plan(edit rates) == :head_start(2, [(0, 2)])
+  expect next_kind(edit rates) == :head_start(2, [(0, 2)])
 }
 
 test "a hint covers modes by speed, and a tie goes to the slower and then the earlier" {
@@ -96,23 +96,23 @@ test "a hint covers modes by speed, and a tie goes to the slower and then the ea
     three_modes[1],
   ])
   rates.hint("buoy", each(1, 2, 3))
-  expect plan(edit rates) == :head_start(2, [(0, 2)])
+  expect next_kind(edit rates) == :head_start(2, [(0, 2)])
 }
 
 test "a link borrows from the nearest class, or the larger of two, before it goes by a hint" {
   borrowing = each(true, false)
   var rates = unsampled(borrowing: borrowing)
-  fast: Outline = :head_start(2, [(0, 2)])
-  medium: Outline = :head_start(1, [(0, 2)])
+  fast: Kind = :head_start(2, [(0, 2)])
+  medium: Kind = :head_start(1, [(0, 2)])
   rates.report("buoy", 9, 2, :delivered)
   rates.report("buoy", 9, 1, :delivered)
-  expect plan(edit rates, 200ms, size: 18) == if borrowing { fast } else { plain }
+  expect next_kind(edit rates, 200ms, size: 18) == if borrowing { fast } else { plain }
   rates.report("buoy", 900, 2, :lost)
-  expect plan(edit rates, 200ms, size: 18) == if borrowing { fast } else { plain }
+  expect next_kind(edit rates, 200ms, size: 18) == if borrowing { fast } else { plain }
   rates.report("buoy", 90, 2, :lost)
-  expect plan(edit rates, 200ms, size: 18) == if borrowing { medium } else { plain }
+  expect next_kind(edit rates, 200ms, size: 18) == if borrowing { medium } else { plain }
   rates.hint("buoy", 2)
-  expect plan(edit rates, 200ms, size: 18) == if borrowing { medium } else { fast }
+  expect next_kind(edit rates, 200ms, size: 18) == if borrowing { medium } else { fast }
 
   expect rates.ranking("buoy", 18) == [0, 1, 2]
   stats = rates.stats("buoy", 18, each(0..3))
@@ -125,7 +125,7 @@ test "a size limit that's listed twice doesn't change what's borrowed" {
   var rates = Ladder<Text>.new(two_modes, Options { size_limits, borrowing: true })
   rates.report("buoy", 10, 1, :delivered)
   rates.report("buoy", 100, 1, :lost)
-  expect plan(edit rates, 1s, size: 30) == plain
+  expect next_kind(edit rates, 1s, size: 30) == plain
 }
 
 test "a borrowed rate has to beat what's expected of the best mode, and is only its own peer's" {
@@ -133,19 +133,19 @@ test "a borrowed rate has to beat what's expected of the best mode, and is only 
   rates.report("buoy", 9, 1, :delivered)
   for _ in 0..3 { rates.report("buoy", 9, 1, :lost) }
   expect rates.stats("buoy", 9, 1).success_ppm / 10_000 == 24
-  expect plan(edit rates, 200ms, size: 18) == :head_start(1, [(0, 2)])
-  expect outline(rates.plan("mast", 18, 200ms)) == plain
+  expect next_kind(edit rates, 200ms, size: 18) == :head_start(1, [(0, 2)])
+  expect kind_of(rates.plan("mast", 18, 200ms)) == plain
   rates.report("buoy", 9, 0, :delivered)
-  expect plan(edit rates, 200ms, size: 18) == plain
+  expect next_kind(edit rates, 200ms, size: 18) == plain
 }
 
 test "head starts go ahead of samples, which then keep to their share" {
   var rates = Ladder<Text>.new(three_modes)
   rates.hint("buoy", 1)
-  for _ in 0..100 { expect plan(edit rates) == :head_start(1, [(0, 2)]) }
+  for _ in 0..100 { expect next_kind(edit rates) == :head_start(1, [(0, 2)]) }
   rates.report("buoy", 9, 1, :delivered)
-  var later = List<Outline>()
-  for _ in 0..100 { later.push(plan(edit rates)) }
+  var later = List<Kind>()
+  for _ in 0..100 { later.push(next_kind(edit rates)) }
   expect later.all(chain => chain is :ordinary(_) | :sample(2))
   expect 8 <= later.count(chain => chain == :sample(2)) <= 10
 }
@@ -159,7 +159,7 @@ test "for sampling, a head start is like a message that may not be a sample" {
   }
 
   hinted.hint("buoy", 0)
-  for _ in 0..100 { expect plan(edit hinted) == plan(edit unhinted) }
+  for _ in 0..100 { expect next_kind(edit hinted) == next_kind(edit unhinted) }
 }
 
 test "a hint isn't a link's first use, so it moves nobody's samples" {

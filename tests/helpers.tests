@@ -1,7 +1,7 @@
 // The modes and the calls that several test files share. Unless a test says otherwise, a message is
 // 9 bytes for the buoy.
 
-import ladder { Ladder, Mode }
+import ladder { Chain, Ladder, Mode, Options, Outcome }
 
 // An attempt to send 9 bytes takes 9 ms, 3 ms and 2 ms.
 pub const three_modes: List<Mode> =
@@ -10,6 +10,10 @@ pub const three_modes: List<Mode> =
 pub const slow = 0
 pub const medium = 1
 pub const fast = 2
+
+// These take the same times, of which 1 ms is overhead.
+pub const three_with_overhead: List<Mode> =
+  [9000, 36_000, 72_000].map(speed => Mode { bits_per_second: speed, overhead: 1ms })
 
 // README.md's modem. An attempt to send 200 bytes takes about 707 ms, 207 ms and 82 ms.
 pub const modem: List<Mode> =
@@ -20,6 +24,85 @@ pub const radio: List<Mode> = [6, 9, 12, 18, 24, 36, 48, 54].map(megabits => Mod
   bits_per_second: megabits * 1_000_000,
   overhead: 150us,
 })
+
+pub fn report_times(
+  edit rates: Ladder<Text>,
+  times: Int,
+  mode: Int,
+  outcome: Outcome,
+  size: Size = 9,
+) {
+  for _ in 0..times { rates.report("buoy", size, mode, outcome) }
+}
+
+// Reports 100 attempts, of which this many are delivered, evenly spread.
+pub fn teach(edit rates: Ladder<Text>, mode: Int, percent: Int, size: Size = 9) {
+  for n in 0..100 {
+    is_delivered = (n + 1) * percent / 100 > n * percent / 100
+    rates.report("buoy", size, mode, if is_delivered { :delivered } else { :lost })
+  }
+}
+
+pub fn taught(
+  slow_percent: Int,
+  medium_percent: Int,
+  fast_percent: Int,
+  options: Options = Options {},
+) -> Ladder<Text> {
+  var rates = Ladder<Text>.new(three_with_overhead, options)
+  teach(edit rates, slow, slow_percent)
+  teach(edit rates, medium, medium_percent)
+  teach(edit rates, fast, fast_percent)
+  rates
+}
+
+// Returns each step's mode and attempts.
+pub fn outline(chain: Chain) -> List<(Int, Int)> {
+  chain.steps.map(step => (step.mode, Int(step.attempts)))
+}
+
+// Outlines the chain that the next message would get. The caller's ladder doesn't change.
+pub fn planned(take rates: Ladder<Text>, allowance: Duration, size: Size = 9) -> List<(Int, Int)> {
+  outline(rates.plan("buoy", size, allowance))
+}
+
+// The messages are numbered from 1, in each call that looks for samples.
+pub data Sample { message: Int, mode: Int, chain: Chain }
+
+// Plans this many messages, reports nothing, and returns those that are samples.
+pub fn samples_in(
+  edit rates: Ladder<Text>,
+  messages: Int,
+  allowance: Duration = 100ms,
+  size: Size = 9,
+) -> List<Sample> {
+  var found = List<Sample>()
+  for message in 1..=messages {
+    chain = rates.plan("buoy", size, allowance)
+    if chain.is_sample {
+      found.push(Sample { message, mode: chain.steps[0].mode, chain })
+    }
+  }
+
+  found
+}
+
+// Plans messages, and reports nothing, until this many have been samples.
+pub fn next_samples(
+  edit rates: Ladder<Text>,
+  count: Size,
+  allowance: Duration = 100ms,
+) -> List<Sample> {
+  var found = List<Sample>()
+  for message in 1..=1000 {
+    for sample in samples_in(edit rates, 1, allowance) { found.push(Sample { ..sample, message }) }
+    if found.size == count { return found }
+  }
+
+  panic("the link has stopped sampling")
+}
+
+pub fn modes_of(samples: [Sample]) -> List<Int> { samples.map(sample => sample.mode) }
 
 // What became of a message. The time is that of the attempts that were made.
 pub data Sent {

@@ -4,6 +4,7 @@
 
 import ladder { Ladder, Mode, Options, Outcome }
 import random
+import ./helpers { outline }
 
 // This takes a whole number of milliseconds at each speed. There are so few speeds and overheads
 // that modes often tie, and an allowance is often used up exactly.
@@ -235,7 +236,7 @@ fn compare_with_model(
     expect chain.is_head_start == (head_start is not none)
     expect chain.is_sample == (may_sample and head_start is none and sample is not none)
     trial = head_start else sample
-    steps = chain.steps.map(step => (step.mode, Int(step.attempts)))
+    steps = outline(chain)
     expect steps == expected_steps(rates, trial, allowance_ms, past.is_in_trouble())
 
     // Trouble never changes the first mode, or a chain that has time to spare for any mode.

@@ -1,7 +1,7 @@
 // Requests samples, using only the public interface.
 
-import ladder { Chain, Ladder, Mode, Options }
-import ./helpers { radio, send, three_modes }
+import ladder { Ladder, Mode, Options }
+import ./helpers { modes_of, next_samples, outline, radio, send, three_modes }
 
 // An attempt to send 9 bytes takes 9 ms, 3 ms, 2 ms and 1 ms.
 const modes: List<Mode> = three_modes + [Mode { bits_per_second: 72_000 }]
@@ -13,39 +13,14 @@ fn started(best: Int = 0, options: Options = Options {}) -> Ladder<Text> {
   rates
 }
 
-// Returns each step's mode and attempts.
-fn outline(chain: Chain) -> List<(Int, Int)> {
-  chain.steps.map(step => (step.mode, Int(step.attempts)))
-}
-
-data Sample { message: Int, chain: Chain }
-
-// Plans the buoy's messages, numbered from 1, until this many have been samples.
-fn samples(edit rates: Ladder<Text>, count: Size, allowance: Duration = 100ms) -> List<Sample> {
-  var found = List<Sample>()
-  for message in 1..=1000 {
-    chain = rates.plan("buoy", 9, allowance)
-    if chain.is_sample { found.push(Sample { message, chain }) }
-    if found.size == count { return found }
-  }
-
-  panic("the link has stopped sampling")
-}
-
-fn sampled_modes(edit rates: Ladder<Text>, count: Size, allowance: Duration = 100ms) -> List<Int> {
-  samples(edit rates, count, allowance).map(sample => sample.mode())
-}
-
-fn Sample.mode(self) -> Int { @chain.steps[0].mode }
-
 test "a request chooses a sample's mode, and not when it falls due" {
   var unasked = started(), asked = started()
   asked.request_sample("buoy", 9, 1)
-  expect samples(edit unasked, 6).map(sample => (sample.message, sample.mode()))
+  expect next_samples(edit unasked, 6).map(sample => (sample.message, sample.mode))
     == [(12, 3), (22, 2), (33, 1), (44, 3), (55, 2), (66, 1)]
 
-  found = samples(edit asked, 6)
-  expect found.map(sample => (sample.message, sample.mode()))
+  found = next_samples(edit asked, 6)
+  expect found.map(sample => (sample.message, sample.mode))
     == [(12, 1), (22, 3), (33, 2), (44, 1), (55, 3), (66, 2)]
   expect outline(found[0].chain) == [(1, 1), (0, 2)]
 
@@ -56,15 +31,15 @@ test "a request chooses a sample's mode, and not when it falls due" {
 
 test "a mode that was just sampled can be requested, and then goes to the back of the line" {
   var rates = started()
-  expect sampled_modes(edit rates, 2) == [3, 2]
+  expect modes_of(next_samples(edit rates, 2)) == [3, 2]
   rates.request_sample("buoy", 9, 2)
-  expect sampled_modes(edit rates, 4) == [2, 1, 3, 2]
+  expect modes_of(next_samples(edit rates, 4)) == [2, 1, 3, 2]
 }
 
 test "a request for the mode whose turn it is gets no second sample" {
   var rates = started()
   rates.request_sample("buoy", 9, 3)
-  expect sampled_modes(edit rates, 4) == [3, 2, 1, 3]
+  expect modes_of(next_samples(edit rates, 4)) == [3, 2, 1, 3]
 }
 
 test "a second request replaces the first" {
@@ -72,7 +47,7 @@ test "a second request replaces the first" {
   var rates = started()
   rates.request_sample("buoy", 9, 1)
   rates.request_sample("buoy", 9, second)
-  expect sampled_modes(edit rates, 4) == expected
+  expect modes_of(next_samples(edit rates, 4)) == expected
 }
 
 test "a request for an unknown mode fails, and leaves the earlier one standing" {
@@ -80,7 +55,7 @@ test "a request for an unknown mode fails, and leaves the earlier one standing" 
   rates.request_sample("buoy", 9, 1)
   expect rates.request_sample("buoy", 9, 4) fails :unknown_mode(4)
   expect rates.request_sample("buoy", 9, -1) fails :unknown_mode(-1)
-  expect sampled_modes(edit rates, 4) == [1, 3, 2, 1]
+  expect modes_of(next_samples(edit rates, 4)) == [1, 3, 2, 1]
 }
 
 test "a request is for its own peer and size class" {
@@ -88,7 +63,7 @@ test "a request is for its own peer and size class" {
     each(("buoy", 16, [1, 3, 2]), ("buoy", 17, [3, 2, 1]), ("mast", 9, [3, 2, 1]))
   var rates = started()
   rates.request_sample(peer, size, 1)
-  expect sampled_modes(edit rates, 3) == expected
+  expect modes_of(next_samples(edit rates, 3)) == expected
 }
 
 test "a request is forgotten with its own peer" {
@@ -97,7 +72,7 @@ test "a request is forgotten with its own peer" {
   rates.request_sample("buoy", 9, 1)
   rates.forget(forgotten)
   rates.report("buoy", 9, 0, :delivered)
-  expect sampled_modes(edit rates, 3) == expected
+  expect modes_of(next_samples(edit rates, 3)) == expected
 }
 
 test "a later step, a refused message or a report doesn't use a request up" {
@@ -109,7 +84,7 @@ test "a later step, a refused message or a report doesn't use a request up" {
 
   expect rates.plan("buoy", 9, 500us) fails :no_mode_fits
   rates.report("buoy", 9, 1, :lost)
-  expect sampled_modes(edit rates, 3) == [1, 3, 2]
+  expect modes_of(next_samples(edit rates, 3)) == [1, 3, 2]
 }
 
 test "a head start goes ahead of a request, and doesn't use it up" {
@@ -122,7 +97,7 @@ test "a head start goes ahead of a request, and doesn't use it up" {
   }
 
   rates.hint("buoy", 0)
-  expect sampled_modes(edit rates, 3) == [1, 3, 2]
+  expect modes_of(next_samples(edit rates, 3)) == [1, 3, 2]
 }
 
 test "a request is a new link's first use, unless it fails" {
@@ -164,33 +139,33 @@ test "a request gets no sample with a share of 0" {
 test "a request stands while its mode doesn't fit" {
   var rates = started()
   rates.request_sample("buoy", 9, 1)
-  expect sampled_modes(edit rates, 2, 3ms - 1us) == [3, 3]
-  expect sampled_modes(edit rates, 3) == [1, 2, 3]
+  expect modes_of(next_samples(edit rates, 2, 3ms - 1us)) == [3, 3]
+  expect modes_of(next_samples(edit rates, 3)) == [1, 2, 3]
 }
 
 test "a request stands while its mode couldn't beat the best" {
   var rates = started(best: 2)
   rates.request_sample("buoy", 9, 0)
-  expect sampled_modes(edit rates, 3) == [3, 3, 3]
+  expect modes_of(next_samples(edit rates, 3)) == [3, 3, 3]
   for _ in 0..9 { rates.report("buoy", 9, 2, :lost) }
-  expect sampled_modes(edit rates, 3) == [0, 1, 3]
+  expect modes_of(next_samples(edit rates, 3)) == [0, 1, 3]
 }
 
 test "a request stands while its mode is the best" {
   var rates = started()
-  expect sampled_modes(edit rates, 2) == [3, 2]
+  expect modes_of(next_samples(edit rates, 2)) == [3, 2]
   rates.report("buoy", 9, 2, :delivered)
   rates.request_sample("buoy", 9, 2)
-  expect sampled_modes(edit rates, 2) == [3, 3]
+  expect modes_of(next_samples(edit rates, 2)) == [3, 3]
   for _ in 0..9 { rates.report("buoy", 9, 2, :lost) }
-  expect sampled_modes(edit rates, 3) == [2, 1, 3]
+  expect modes_of(next_samples(edit rates, 3)) == [2, 1, 3]
 }
 
 // Mode 1 is failing, and the last message was a sample of it. With 10 ms, another would be risky.
 fn with_failing_mode() -> Ladder<Text> {
   var rates = started()
   for _ in 0..3 { rates.report("buoy", 9, 1, :lost) }
-  expect sampled_modes(edit rates, 3, 10ms) == [3, 2, 1]
+  expect modes_of(next_samples(edit rates, 3, 10ms)) == [3, 2, 1]
   rates
 }
 
@@ -211,13 +186,13 @@ test "requests can't risk messages on a failing mode more than once in 200" {
 test "a request for a waiting mode stands until a sample is safe, or the wait is lifted" {
   var rates = with_failing_mode()
   rates.request_sample("buoy", 9, 1)
-  expect sampled_modes(edit rates, 1, 10ms) == [3]
+  expect modes_of(next_samples(edit rates, 1, 10ms)) == [3]
   var troubled = copy rates
-  expect sampled_modes(edit rates, 3, 12ms) == [1, 2, 3]
+  expect modes_of(next_samples(edit rates, 3, 12ms)) == [1, 2, 3]
   troubled.report("buoy", 9, 3, :lost)
-  expect sampled_modes(edit troubled, 2, 10ms) == [2, 3]
+  expect modes_of(next_samples(edit troubled, 2, 10ms)) == [2, 3]
   for _ in 0..3 { troubled.report("buoy", 9, 0, :lost) }
-  expect sampled_modes(edit troubled, 3, 10ms) == [1, 2, 3]
+  expect modes_of(next_samples(edit troubled, 3, 10ms)) == [1, 2, 3]
 }
 
 // After a fade, only modes 0 to 4 of eight work again. Returns the samples until mode 4 leads.
