@@ -1,5 +1,5 @@
 import ./tests/helpers {
-  fast, medium, modes_of, outline, planned, samples_in, slow, taught, teach, three_with_overhead,
+  fast, medium, modes_of, planned, samples_in, send, slow, taught, teach, three_with_overhead,
 }
 
 test "a ladder needs a mode" {
@@ -135,56 +135,8 @@ test "a new peer starts in the slowest mode that fits" {
   expect planned(rates, 8ms) == [(medium, 2), (fast, 1)]
 }
 
-test "the slowest mode is a last resort, even if it looks dead, but takes no time from others" {
-  rates = taught(0, 70, 90)
-  expect planned(rates, 1s) == [(fast, 2), (medium, 2), (slow, 2)]
-  expect planned(rates, 11ms) == [(fast, 2), (medium, 2)]
-}
-
 test "a worse mode doesn't go before the safest" {
   expect planned(taught(80, 100, 90), 1s) == [(fast, 2), (medium, 2), (slow, 2)]
-}
-
-// Teaches each mode its percent, and then loses four attempts in one more mode that never fits.
-fn troubled(listed: [Mode], percents: [Int]) -> Ladder<Text> {
-  var rates = Ladder<Text>.new(listed + [Mode { bits_per_second: 1 }])
-  for mode, percent in percents { teach(edit rates, mode, percent) }
-  for _ in 0..4 { rates.report("buoy", 9, listed.size, :lost) }
-  rates
-}
-
-test "in trouble, time is only set aside once for a last resort that's also the safest" {
-  rates = troubled(three_with_overhead, [100, 90, 70])
-  expect planned(rates, 14ms) == [(fast, 2), (slow, 1)]
-  expect planned(rates, 20ms) == [(fast, 2), (medium, 2), (slow, 1)]
-}
-
-test "in trouble, a last resort that's also the runner-up keeps that step" {
-  // These take 1 ms, 4 ms and 20 ms.
-  rates = troubled(
-    [
-      Mode { bits_per_second: 72_000 },
-      Mode { bits_per_second: 18_000 },
-      Mode { bits_per_second: 36_000, overhead: 18ms },
-    ],
-    [50, 40, 100],
-  )
-
-  expect planned(rates, 1s) == [(0, 2), (1, 2), (2, 2)]
-  expect planned(rates, 25ms) == [(0, 1), (1, 1), (2, 1)]
-  expect planned(rates, 24ms) == [(0, 2), (1, 2)]
-}
-
-test "in trouble, time is set aside for the higher ranked of two equally slow modes" {
-  twins = three_with_overhead + [three_with_overhead[slow]]
-  expect planned(troubled(twins, [10, 100, 90, 20]), 11ms) == [(fast, 1), (3, 1)]
-  expect planned(troubled(twins, [0, 100, 90, 0]), 11ms) == [(fast, 1), (slow, 1)]
-}
-
-test "in trouble, the last resort has to fit after both a sample and the best" {
-  var rates = troubled(three_with_overhead, [0, 90, 10])
-  expect outline(samples_in(edit rates, 20, 14ms)[0].chain) == [(fast, 1), (medium, 1), (slow, 1)]
-  expect outline(samples_in(edit rates, 20, 13ms)[0].chain) == [(fast, 1), (medium, 2)]
 }
 
 test "huge sizes, allowances and attempt counts are planned exactly" {

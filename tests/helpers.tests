@@ -15,6 +15,9 @@ pub const fast = 2
 pub const three_with_overhead: List<Mode> =
   [9000, 36_000, 72_000].map(speed => Mode { bits_per_second: speed, overhead: 1ms })
 
+// The fourth takes 1 ms.
+pub const four_modes: List<Mode> = three_modes + [Mode { bits_per_second: 72_000 }]
+
 // README.md's modem. An attempt to send 200 bytes takes about 707 ms, 207 ms and 82 ms.
 pub const modem: List<Mode> =
   [2400, 9600, 38_400].map(speed => Mode { bits_per_second: speed, overhead: 40ms })
@@ -53,6 +56,21 @@ pub fn taught(
   teach(edit rates, slow, slow_percent)
   teach(edit rates, medium, medium_percent)
   teach(edit rates, fast, fast_percent)
+  rates
+}
+
+// The buoy has had one delivery, in this mode.
+pub fn started(best: Int = 0, options: Options = Options {}) -> Ladder<Text> {
+  var rates = Ladder<Text>.new(four_modes, options)
+  rates.report("buoy", 9, best, :delivered)
+  rates
+}
+
+// Mode 1 is failing, and the last message was a sample of it. With 10 ms, another would be risky.
+pub fn with_failing_mode() -> Ladder<Text> {
+  var rates = started()
+  for _ in 0..3 { rates.report("buoy", 9, 1, :lost) }
+  expect modes_of(next_samples(edit rates, 3, 10ms)) == [3, 2, 1]
   rates
 }
 

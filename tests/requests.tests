@@ -1,16 +1,8 @@
-// Requests samples, using only the public interface.
+// Requests for samples. How they meet a failing mode's wait is in sample_wait.tests.
 
-import ladder { Ladder, Mode, Options }
-import ./helpers { modes_of, next_samples, outline, radio, send, three_modes }
-
-// An attempt to send 9 bytes takes 9 ms, 3 ms, 2 ms and 1 ms.
-const modes: List<Mode> = three_modes + [Mode { bits_per_second: 72_000 }]
-
-// The buoy has had one delivery, in this mode.
-fn started(best: Int = 0, options: Options = Options {}) -> Ladder<Text> {
-  var rates = Ladder<Text>.new(modes, options)
-  rates.report("buoy", 9, best, :delivered)
-  rates
+import ladder { Ladder, Options }
+import ./helpers {
+  four_modes, modes_of, next_samples, outline, radio, send, started, with_failing_mode,
 }
 
 test "a request chooses a sample's mode, and not when it falls due" {
@@ -101,7 +93,7 @@ test "a head start goes ahead of a request, and doesn't use it up" {
 }
 
 test "a request is a new link's first use, unless it fails" {
-  var asked = Ladder<Int>.new(modes), reported = Ladder<Int>.new(modes)
+  var asked = Ladder<Int>.new(four_modes), reported = Ladder<Int>.new(four_modes)
   expect asked.request_sample(99, 9, 4) fails :unknown_mode(4)
   for peer in reverse 0..5 {
     asked.request_sample(peer, 9, 1)
@@ -159,40 +151,6 @@ test "a request stands while its mode is the best" {
   expect modes_of(next_samples(edit rates, 2)) == [3, 3]
   for _ in 0..9 { rates.report("buoy", 9, 2, :lost) }
   expect modes_of(next_samples(edit rates, 3)) == [2, 1, 3]
-}
-
-// Mode 1 is failing, and the last message was a sample of it. With 10 ms, another would be risky.
-fn with_failing_mode() -> Ladder<Text> {
-  var rates = started()
-  for _ in 0..3 { rates.report("buoy", 9, 1, :lost) }
-  expect modes_of(next_samples(edit rates, 3, 10ms)) == [3, 2, 1]
-  rates
-}
-
-test "requests can't risk messages on a failing mode more than once in 200" {
-  var rates = with_failing_mode(), risked: List<Int> = [0]
-  for message in 1..=1000 {
-    rates.request_sample("buoy", 9, 1)
-    chain = rates.plan("buoy", 9, 10ms)
-    if not chain.is_sample { continue }
-    has_waited = risked.all(earlier => message - earlier >= 200)
-    expect (chain.steps[0].mode == 1) == has_waited
-    if has_waited { risked.push(message) }
-  }
-
-  expect risked.size == 5
-}
-
-test "a request for a waiting mode stands until a sample is safe, or the wait is lifted" {
-  var rates = with_failing_mode()
-  rates.request_sample("buoy", 9, 1)
-  expect modes_of(next_samples(edit rates, 1, 10ms)) == [3]
-  var troubled = copy rates
-  expect modes_of(next_samples(edit rates, 3, 12ms)) == [1, 2, 3]
-  troubled.report("buoy", 9, 3, :lost)
-  expect modes_of(next_samples(edit troubled, 2, 10ms)) == [2, 3]
-  for _ in 0..3 { troubled.report("buoy", 9, 0, :lost) }
-  expect modes_of(next_samples(edit troubled, 3, 10ms)) == [1, 2, 3]
 }
 
 // After a fade, only modes 0 to 4 of eight work again. Returns the samples until mode 4 leads.

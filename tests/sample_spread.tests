@@ -1,7 +1,9 @@
-// Checks when each of many links is sampled. Nothing is delivered, so a mode is always worth it.
+// The coin and the first delay, which keep many links from being sampled at once.
 
 import ladder { Ladder, Mode, Options, Percent }
+import ./helpers { Sent, losses, only_slow_works, send, three_modes }
 
+// Nothing is delivered in these, so one is always a candidate.
 const modes: List<Mode> = [Mode { bits_per_second: 1_000_000 }, Mode { bits_per_second: 2_000_000 }]
 
 // Plans this many messages, and returns whether each was a sample.
@@ -77,4 +79,32 @@ test "links that have all saved up a sample are parted by their coins" {
   }
 
   expect 450 <= samples <= 550
+}
+
+// Returns 300 rounds, each of one message to each of 1000 peers for which only the slow mode works.
+fn poll(allowance: Duration) -> List<List<Sent>> {
+  var rates = Ladder<Text>.new(three_modes), rounds = List.filled(300, List<Sent>())
+  for edit round in rounds {
+    for peer in 0..1000 {
+      round.push(send(edit rates, allowance, only_slow_works, peer: "{peer}"))
+    }
+  }
+
+  rounds
+}
+
+test "peers that are polled in turn are sampled in different rounds, repeatably" {
+  set_time_limit(120s)
+  rounds = poll(30ms)
+  expect rounds.all(round => round.count(sent => sent.is_sample) <= 200)
+  for peer in 0..1000 {
+    expect 20 <= rounds.count(round => round[peer].is_sample) <= 30
+  }
+
+  expect poll(30ms) == rounds
+}
+
+test "risky samples don't cost a whole round of polls" {
+  set_time_limit(120s)
+  expect poll(10ms).all(round => losses(round) <= 200)
 }

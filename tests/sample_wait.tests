@@ -1,9 +1,9 @@
-// Sends messages over links on which each mode either always delivers, or never does.
+// Risky samples, and the 200 messages that a failing mode waits between them.
 
-import ladder { Ladder, Options }
+import ladder { Ladder }
 import ./helpers {
-  planned, Sent, all_work, fast, losses, medium, none_works, only_slow_works, run, send, slow,
-  three_modes,
+  Sent, all_work, fast, losses, medium, modem, modes_of, next_samples, none_works, only_slow_works,
+  report_times, run, samples_in, send, slow, three_modes, with_failing_mode,
 }
 
 fn is_ordinary_in(sent: Sent, mode: Int) -> Bool { not sent.is_sample and sent.first_mode == mode }
@@ -65,64 +65,62 @@ test "a wait runs from a safe sample too, and refused messages don't shorten it"
   expect run(edit rates, 80, 10ms, only_slow_works).count(sent => sent.is_sample) == 2
 }
 
-// The slow mode's only attempt failed long ago.
-fn with_old_failure(options: Options) -> Ladder<Text> {
-  var rates = Ladder<Text>.new(three_modes, options)
-  rates.report("buoy", 9, slow, :lost)
-  rates.report("buoy", 9, medium, :delivered)
-  for _ in 0..1000 { rates.report("buoy", 9, fast, :delivered) }
+test "hopeless messages don't get the others risked on dead modes" {
+  var rates = Ladder<Text>.new(modem), lost = 0
+  for _ in 0..10_000 {
+    expect send(edit rates, 600ms, only_slow_works, size: 200, may_sample: false).is_lost
+    if send(edit rates, 750ms, only_slow_works, size: 200).is_lost { lost += 1 }
+  }
+
+  expect 180 <= lost <= 200
+}
+
+// The link is in trouble, but mode 0 is the best, and isn't failing.
+fn with_fast_modes_failing() -> Ladder<Text> {
+  var rates = Ladder<Text>.new(modem)
+  rates.report("buoy", 200, 0, :delivered)
+  report_times(edit rates, 3, 1, :lost, size: 200)
+  report_times(edit rates, 3, 2, :lost, size: 200)
   rates
 }
 
-test "time is set aside for the last resort only while a link is in trouble" {
-  var rates = with_old_failure(Options { sample_percent: 0 })
-  for _ in 0..3 { rates.report("buoy", 9, fast, :lost) }
-  expect planned(rates, 12ms) == [(fast, 2), (medium, 2)]
-
-  rates.report("buoy", 9, fast, :lost)
-  expect planned(rates, 10ms) == [(fast, 2), (medium, 2)]
-  expect planned(rates, 11ms) == [(fast, 1), (slow, 1)]
-  expect planned(rates, 12ms) == [(fast, 1), (slow, 1)]
-  expect planned(rates, 13ms) == [(fast, 2), (slow, 1)]
-  expect planned(rates, 14ms) == [(fast, 1), (medium, 1), (slow, 1)]
-  expect planned(rates, 100ms) == [(fast, 2), (medium, 2), (slow, 2)]
-
-  rates.report("buoy", 9, fast, :delivered)
-  expect planned(rates, 12ms) == [(fast, 2), (medium, 2)]
+test "on a link in trouble, a failing mode waits until the best mode is failing too" {
+  var rates = with_fast_modes_failing()
+  expect modes_of(samples_in(edit rates, 150, 750ms, size: 200)) == [2, 1]
+  report_times(edit rates, 2, 0, :lost, size: 200)
+  expect samples_in(edit rates, 30, 750ms, size: 200).is_empty()
+  rates.report("buoy", 200, 0, :lost)
+  expect rates.ranking("buoy", 200)[0] == 0
+  expect modes_of(samples_in(edit rates, 20, 750ms, size: 200)) == [2, 1]
 }
 
-test "an old failure doesn't hide the only mode that works" {
-  var rates = with_old_failure(Options {})
-  expect losses(run(edit rates, 500, 12ms, only_slow_works)) <= 10
-
-  var unsampled = with_old_failure(Options { sample_percent: 0 })
-  expect run(edit unsampled, 500, 12ms, only_slow_works).find_last_where(sent => sent.is_lost) == 0
+test "on a link in trouble, samples that aren't risky don't wait" {
+  var rates = with_fast_modes_failing()
+  expect samples_in(edit rates, 150, 1000ms, size: 200).size == 14
 }
 
-// Returns 300 rounds, each of one message to each of 1000 peers for which only the slow mode works.
-fn poll(allowance: Duration) -> List<List<Sent>> {
-  var rates = Ladder<Text>.new(three_modes), rounds = List.filled(300, List<Sent>())
-  for edit round in rounds {
-    for peer in 0..1000 {
-      round.push(send(edit rates, allowance, only_slow_works, peer: "{peer}"))
-    }
+test "requests can't risk messages on a failing mode more than once in 200" {
+  var rates = with_failing_mode(), risked: List<Int> = [0]
+  for message in 1..=1000 {
+    rates.request_sample("buoy", 9, 1)
+    chain = rates.plan("buoy", 9, 10ms)
+    if not chain.is_sample { continue }
+    has_waited = risked.all(earlier => message - earlier >= 200)
+    expect (chain.steps[0].mode == 1) == has_waited
+    if has_waited { risked.push(message) }
   }
 
-  rounds
+  expect risked.size == 5
 }
 
-test "peers that are polled in turn are sampled in different rounds, repeatably" {
-  set_time_limit(120s)
-  rounds = poll(30ms)
-  expect rounds.all(round => round.count(sent => sent.is_sample) <= 200)
-  for peer in 0..1000 {
-    expect 20 <= rounds.count(round => round[peer].is_sample) <= 30
-  }
-
-  expect poll(30ms) == rounds
-}
-
-test "risky samples don't cost a whole round of polls" {
-  set_time_limit(120s)
-  expect poll(10ms).all(round => losses(round) <= 200)
+test "a request for a waiting mode stands until a sample is safe, or the wait is lifted" {
+  var rates = with_failing_mode()
+  rates.request_sample("buoy", 9, 1)
+  expect modes_of(next_samples(edit rates, 1, 10ms)) == [3]
+  var troubled = copy rates
+  expect modes_of(next_samples(edit rates, 3, 12ms)) == [1, 2, 3]
+  troubled.report("buoy", 9, 3, :lost)
+  expect modes_of(next_samples(edit troubled, 2, 10ms)) == [2, 3]
+  for _ in 0..3 { troubled.report("buoy", 9, 0, :lost) }
+  expect modes_of(next_samples(edit troubled, 3, 10ms)) == [1, 2, 3]
 }
