@@ -1,4 +1,4 @@
-// Gives links head starts, using only the public interface.
+// Head starts, from hints and from borrowing.
 
 import ladder { Chain, Ladder, Mode, Options }
 import ./helpers { losses, outline, radio, run, three_modes, total_time }
