@@ -1,7 +1,7 @@
 // Head starts, from hints and from borrowing.
 
 import ladder { Chain, Ladder, Mode, Options }
-import ./helpers { losses, outline, radio, run, three_modes, total_time }
+import ./helpers { losses, outline, report_times, radio, run, three_modes, total_time }
 
 // A chain's kind, with its outline. A head start has its mode, and then the steps behind it.
 type Kind = ordinary(List<(Int, Int)>) | head_start(Int, List<(Int, Int)>) | sample(Int)
@@ -137,6 +137,23 @@ test "a borrowed rate has to beat what's expected of the best mode, and is only 
   expect kind_of(rates.plan("mast", 18, 200ms)) == plain
   rates.report("buoy", 9, 0, :delivered)
   expect next_kind(edit rates, 200ms, size: 18) == plain
+}
+
+test "a link in trouble still lends its rates" {
+  var rates = unsampled(borrowing: true)
+  rates.report("buoy", 9, 2, :delivered)
+  report_times(edit rates, 4, 0, :lost)
+  chain = rates.plan("buoy", 18, 200ms)
+  expect kind_of(chain) == :head_start(2, [(0, 2)])
+  expect chain.worst_case == 40ms
+}
+
+test "a link doesn't lend a rate that it only expects" {
+  var rates = unsampled(borrowing: true)
+  rates.report("buoy", 9, 2, :delivered)
+  rates.report("buoy", 9000, 2, :lost)
+  expect next_kind(edit rates, 2s, size: 90) == :head_start(2, [(0, 2)])
+  expect next_kind(edit rates, 2s, size: 600) == plain
 }
 
 test "head starts go ahead of samples, which then keep to their share" {

@@ -1,7 +1,9 @@
 // The order of the ranking.
 
-import ladder { Ladder, Mode, Options }
-import ./helpers { fast, medium, slow, taught, teach, three_with_overhead }
+import ladder { Ladder, Mode, Options, Stats }
+import ./helpers {
+  fast, medium, report_times, slow, taught, teach, three_modes, three_with_overhead,
+}
 
 test "modes are ranked by useful throughput, and not by speed or reliability" {
   expect taught(100, 90, 70).ranking("buoy", 9) == [fast, medium, slow]
@@ -36,4 +38,26 @@ test "success rates decide the ranking, however short the attempts are" {
   teach(edit rates, 0, 60, size: 0)
   teach(edit rates, 1, 100, size: 0)
   expect rates.ranking("buoy", 0) == [1, 0]
+}
+
+test "a mode drops below the untried ones only when its rate rounds to 0" {
+  var rates = Ladder<Text>.new(three_modes, Options { memory: 2 })
+  rates.report("buoy", 9, fast, :delivered)
+  report_times(edit rates, 19, fast, :lost)
+  expect rates.stats("buoy", 9, fast).success_ppm == 1
+  expect rates.ranking("buoy", 9) == [fast, slow, medium]
+
+  rates.report("buoy", 9, fast, :lost)
+  expect rates.stats("buoy", 9, fast) == Stats { attempts: 21, deliveries: 1, success_ppm: 0 }
+  expect rates.ranking("buoy", 9) == [slow, medium, fast]
+}
+
+test "with a memory of 1, each mode ranks by its own last attempt" {
+  var rates = Ladder<Text>.new(three_modes, Options { memory: 1 })
+  rates.report("buoy", 9, medium, :delivered)
+  report_times(edit rates, 5, fast, :delivered)
+  rates.report("buoy", 9, fast, :lost)
+  expect rates.stats("buoy", 9, medium).success_ppm == 1_000_000
+  expect rates.stats("buoy", 9, fast) == Stats { attempts: 6, deliveries: 5, success_ppm: 0 }
+  expect rates.ranking("buoy", 9) == [medium, slow, fast]
 }

@@ -1,7 +1,7 @@
 // The coin and the first delay, which keep many links from being sampled at once.
 
 import ladder { Ladder, Mode, Options, Percent }
-import ./helpers { Sent, losses, only_slow_works, send, three_modes }
+import ./helpers { Sent, losses, only_slow_works, samples_in, send, three_modes }
 
 // Nothing is delivered in these, so one is always a candidate.
 const modes: List<Mode> = [Mode { bits_per_second: 1_000_000 }, Mode { bits_per_second: 2_000_000 }]
@@ -107,4 +107,14 @@ test "peers that are polled in turn are sampled in different rounds, repeatably"
 test "risky samples don't cost a whole round of polls" {
   set_time_limit(120s)
   expect poll(10ms).all(round => losses(round) <= 200)
+}
+
+test "a forgotten peer is sampled at the same messages as a new ladder's second peer" {
+  var rates = Ladder<Text>.new(three_modes), shared_with_mast = Ladder<Text>.new(three_modes)
+  expect samples_in(edit rates, 60).map(sample => sample.message) == [12, 22, 33, 44, 55]
+  rates.forget("buoy")
+  expect samples_in(edit rates, 60).map(sample => sample.message) == [19, 31, 41, 51]
+
+  _ = shared_with_mast.plan("mast", 9, 100ms)
+  expect samples_in(edit shared_with_mast, 60).map(sample => sample.message) == [19, 31, 41, 51]
 }

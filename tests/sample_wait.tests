@@ -3,7 +3,7 @@
 import ladder { Ladder }
 import ./helpers {
   Sent, all_work, fast, losses, medium, modem, modes_of, next_samples, none_works, only_slow_works,
-  report_times, run, samples_in, send, slow, three_modes, with_failing_mode,
+  outline, report_times, run, samples_in, send, slow, three_modes, with_failing_mode,
 }
 
 fn is_ordinary_in(sent: Sent, mode: Int) -> Bool { not sent.is_sample and sent.first_mode == mode }
@@ -123,4 +123,15 @@ test "a request for a waiting mode stands until a sample is safe, or the wait is
   expect modes_of(next_samples(edit troubled, 2, 10ms)) == [2, 3]
   for _ in 0..3 { troubled.report("buoy", 9, 0, :lost) }
   expect modes_of(next_samples(edit troubled, 3, 10ms)) == [1, 2, 3]
+}
+
+test "the wait is lifted only for messages whose own best mode is failing" {
+  var rates = Ladder<Text>.new(three_modes)
+  rates.report("buoy", 9, slow, :delivered)
+  for mode in [medium, fast] { report_times(edit rates, 3, mode, :lost) }
+  expect samples_in(edit rates, 60, 10ms).map(sample => outline(sample.chain))
+    == [[(fast, 1), (medium, 2)], [(medium, 1), (fast, 2)]]
+  expect samples_in(edit rates, 30, 4ms).map(sample => outline(sample.chain))
+    == [[(fast, 1)], [(fast, 1)], [(fast, 1)]]
+  expect samples_in(edit rates, 60, 10ms).is_empty()
 }

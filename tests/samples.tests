@@ -1,7 +1,10 @@
 // How many of a link's messages are samples, and of which modes.
 
 import ladder { Ladder, Options, Step }
-import ./helpers { fast, medium, modes_of, samples_in, slow, taught, teach, three_with_overhead }
+import ./helpers {
+  fast, medium, modes_of, outline, samples_in, slow, taught, teach, three_modes,
+  three_with_overhead,
+}
 
 test "a sample is one attempt, with the usual fallback behind it" {
   var rates = taught(100, 90, 10)
@@ -75,4 +78,12 @@ test "traffic with a rhythm doesn't hide a mode from sampling" {
   }
 
   expect sampled == Set.of([medium, fast])
+}
+
+test "only with a share of 100% is the very first message a sample" {
+  (sample_percent, is_sample, steps) =
+    each((100, true, [(fast, 1), (slow, 2)]), (99, false, [(slow, 2), (medium, 2)]))
+  var rates = Ladder<Text>.new(three_modes, Options { sample_percent })
+  chain = rates.plan("buoy", 9, 100ms)
+  expect chain.is_sample == is_sample and outline(chain) == steps
 }

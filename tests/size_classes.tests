@@ -56,3 +56,9 @@ fn ladder_with(limits: [Int]) -> Ladder<Int> {
   size_limits = limits.map(limit => Size(limit))
   Ladder<Int>.new(three_modes, Options { size_limits, borrowing: true })
 }
+
+test "the options show the size limits as they were given" {
+  rates = Ladder<Text>.new(three_modes, Options { size_limits: [64, 16, 64] })
+  expect rates.options.size_limits == [64, 16, 64]
+  expect rates.size_class(65) == 2
+}
