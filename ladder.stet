@@ -170,19 +170,19 @@ pub fn Ladder.plan(
 
   claim if succeeds and result.is_sample {
     (old self).has_waited(peer, size, result.steps[0].mode)
-      or not (old self).is_gamble(peer, size, allowance, result.steps[0].mode)
+      or not (old self).wait_applies(peer, size, allowance, result.steps[0].mode)
   }
 
   claim if succeeds {
     result.is_head_start
       == (may_sample
         and not (old self).is_in_trouble(peer, size)
-        and (old self).has_favorite(peer, size, allowance))
+        and (old self).any_qualifies(peer, size, allowance))
   }
 
   claim if succeeds and result.is_head_start {
     result.steps[0].attempts == 1
-      and (old self).is_favorite(peer, size, allowance, result.steps[0].mode)
+      and (old self).is_head_start(peer, size, allowance, result.steps[0].mode)
   }
 
   // A head start never costs a message its attempt in the best mode, and is never a blind guess.
@@ -196,7 +196,7 @@ pub fn Ladder.plan(
 
   // A requested mode is sampled at its first chance, and only that uses the request up.
   claim if succeeds and result.is_sample and (old self).request_of(peer, size) is some(mode) {
-    result.steps[0].mode == mode or not (old self).is_hopeful(peer, size, allowance, mode)
+    result.steps[0].mode == mode or not (old self).is_candidate(peer, size, allowance, mode)
   }
 
   claim if succeeds {
@@ -225,14 +225,14 @@ pub fn Ladder.plan(
   }
 
   claim if succeeds and not (old self).is_in_trouble(peer, size) {
-    (old self).has_safest(peer, size, chains.time_after_best(result, allowance), result)
+    (old self).has_most_reliable(peer, size, chains.spare_time(result, allowance), result)
   }
 
   claim if succeeds and (old self).is_in_trouble(peer, size) {
-    (old self).has_slowest_then_safest(
+    (old self).has_slowest_then_most_reliable(
       peer,
       size,
-      chains.time_after_best(result, allowance),
+      chains.spare_time(result, allowance),
       result,
     )
   }
@@ -271,7 +271,7 @@ pub fn Ladder.plan(
 
   claim if succeeds and result.is_sample { (old self).is_sample_due(peer, size) }
   claim if succeeds and may_sample and (old self).is_sample_due(peer, size) {
-    has_trial(result) or not (old self).has_hopeful(peer, size, allowance)
+    has_trial(result) or not (old self).has_candidate(peer, size, allowance)
   }
 
   claim every other_peer: Peer, other_size: Size {
@@ -289,15 +289,15 @@ pub fn Ladder.plan(
   rungs = @rungs(peer, size)
   if not rungs.any(rung => rung.fits(allowance)) { fail :no_mode_fits }
 
-  favorite = if may_sample and (@options.borrowing or @hints.has(peer)) {
-    @favorite(peer, size, rungs, allowance)
+  offered = if may_sample and (@options.borrowing or @hints.has(peer)) {
+    @head_start(peer, size, rungs, allowance)
   } else {
     none
   }
 
   edit link = @use_link(peer, size)
   is_in_trouble = link.history.is_in_trouble()
-  head_start = if is_in_trouble { none } else { favorite }
+  head_start = if is_in_trouble { none } else { offered }
 
   // These steps tie the sampler to the ladder's claims, which otherwise take a very long search.
   prove identical(link.sampler, (old self).sampler_of(peer, size))
@@ -308,8 +308,8 @@ pub fn Ladder.plan(
   spec credit = link.sampler.credit
   prove @credit_of(peer, size) == credit
   proof first_rung_is_best(old self, peer, size, rungs, allowance)
-  proof favorite_needs_a_source(old self, peer, size, allowance)
-  proof hopeful_has_a_rung(old self, peer, size, rungs, allowance)
+  proof head_start_needs_a_source(old self, peer, size, allowance)
+  proof candidate_has_a_rung(old self, peer, size, rungs, allowance)
   proof if sample is some(rung) { sample_could_win(old self, peer, size, rungs, rung) }
   proof if sample is some(rung) {
     line_holds_for_modes(old self, peer, size, rungs, allowance, rung)
@@ -508,13 +508,13 @@ fn Ladder.rungs(self, peer: Peer, size: Size) -> List<Rung> {
 }
 
 // Returns the mode that gets a head start, if the message and its link allow one.
-fn Ladder.favorite(self, peer: Peer, size: Size, rungs: [Rung], allowance: Duration) -> Rung? {
+fn Ladder.head_start(self, peer: Peer, size: Size, rungs: [Rung], allowance: Duration) -> Rung? {
   proved require @is_ranking(peer, size, rungs)
 
-  claim (result is not none) == @has_favorite(peer, size, allowance)
+  claim (result is not none) == @any_qualifies(peer, size, allowance)
   claim if result is some(rung) {
     rungs.has(rung)
-      and @is_favorite(peer, size, allowance, rung.mode)
+      and @is_head_start(peer, size, allowance, rung.mode)
       and @is_vouched_for(peer, rung.mode)
   }
 
@@ -683,7 +683,7 @@ spec fn Ladder.sampler_of(self, peer: Peer, size: Size) -> Sampler {
 pub spec fn Ladder.last_sample_of(self, peer: Peer, size: Size, mode: Int) -> Int {
   claim 0 <= result <= @messages_of(peer, size)
 
-  if @link(peer, size) is some(link) { link.sampler.last_turn(mode) } else { 0 }
+  if @link(peer, size) is some(link) { link.sampler.last_sample(mode) } else { 0 }
 }
 
 // The mode of a link's standing request.
@@ -704,7 +704,13 @@ spec fn Ladder.is_sample_due(self, peer: Peer, size: Size) -> Bool {
 
 // Whether sampling this mode would risk the message on a failing mode, when it still has something
 // to lose: the link isn't in trouble, or the best mode that fits the message isn't failing.
-pub spec fn Ladder.is_gamble(self, peer: Peer, size: Size, allowance: Duration, mode: Int) -> Bool {
+pub spec fn Ladder.wait_applies(
+  self,
+  peer: Peer,
+  size: Size,
+  allowance: Duration,
+  mode: Int,
+) -> Bool {
   opaque
 
   0 <= mode < @modes.size
@@ -725,23 +731,23 @@ spec fn Ladder.has_waited(self, peer: Peer, size: Size, mode: Int) -> Bool {
 
 // Whether a mode other than the best fits and needn't wait, and if it never failed would still
 // match the best one after a picosecond was taken off the best one's time.
-spec fn Ladder.is_hopeful(self, peer: Peer, size: Size, allowance: Duration, mode: Int) -> Bool {
+spec fn Ladder.is_candidate(self, peer: Peer, size: Size, allowance: Duration, mode: Int) -> Bool {
   opaque
 
   0 <= mode < @modes.size and any best in 0..@modes.size {
     @is_best(peer, size, allowance, best)
       and mode != best
       and fits(@modes[mode], size, allowance)
-      and (@has_waited(peer, size, mode) or not @is_gamble(peer, size, allowance, mode))
+      and (@has_waited(peer, size, mode) or not @wait_applies(peer, size, allowance, mode))
       and perfect * (attempt_picoseconds(@modes[best], size) - 1)
         >= @stats_of(peer, size, best).success_ppm * attempt_picoseconds(@modes[mode], size)
   }
 }
 
-spec fn Ladder.has_hopeful(self, peer: Peer, size: Size, allowance: Duration) -> Bool {
+spec fn Ladder.has_candidate(self, peer: Peer, size: Size, allowance: Duration) -> Bool {
   opaque
 
-  any mode in 0..@modes.size { @is_hopeful(peer, size, allowance, mode) }
+  any mode in 0..@modes.size { @is_candidate(peer, size, allowance, mode) }
 }
 
 // Whether no mode that could be sampled has waited longer than this one.
@@ -749,7 +755,7 @@ spec fn Ladder.is_in_turn(self, peer: Peer, size: Size, allowance: Duration, mod
   opaque
 
   every other in 0..@modes.size {
-    if @is_hopeful(peer, size, allowance, other) {
+    if @is_candidate(peer, size, allowance, other) {
       @last_sample_of(peer, size, mode) <= @last_sample_of(peer, size, other)
     }
   }
@@ -818,14 +824,14 @@ spec fn Ladder.qualifies(self, peer: Peer, size: Size, allowance: Duration, mode
     }
 }
 
-spec fn Ladder.has_favorite(self, peer: Peer, size: Size, allowance: Duration) -> Bool {
+spec fn Ladder.any_qualifies(self, peer: Peer, size: Size, allowance: Duration) -> Bool {
   opaque
 
   any mode in 0..@modes.size { @qualifies(peer, size, allowance, mode) }
 }
 
 // Whether a mode qualifies, and no other that does is preferred to it.
-spec fn Ladder.is_favorite(self, peer: Peer, size: Size, allowance: Duration, mode: Int) -> Bool {
+spec fn Ladder.is_head_start(self, peer: Peer, size: Size, allowance: Duration, mode: Int) -> Bool {
   opaque
 
   @qualifies(peer, size, allowance, mode) and every other in 0..@modes.size {
@@ -861,13 +867,13 @@ spec fn Ladder.is_best(self, peer: Peer, size: Size, time: Duration, mode: Int) 
   }
 }
 
-// The order of the ranking. Of two modes with the same throughput, one that's known to be dead goes
-// last, and otherwise the slower goes first, and then the earlier in the list.
+// The order of the ranking. Of two modes with the same throughput, one whose rate is known to be 0
+// goes last, and otherwise the slower goes first, and then the earlier in the list.
 spec fn Ladder.ranks_above(self, peer: Peer, size: Size, mode: Int, other: Int) -> Bool {
   if not @is_as_good(peer, size, other, mode) { return true }
   if not @is_as_good(peer, size, mode, other) { return false }
-  if @is_dead(peer, size, mode) != @is_dead(peer, size, other) {
-    return @is_dead(peer, size, other)
+  if @has_zero_rate(peer, size, mode) != @has_zero_rate(peer, size, other) {
+    return @has_zero_rate(peer, size, other)
   }
 
   speed = @modes[mode].bits_per_second
@@ -875,7 +881,7 @@ spec fn Ladder.ranks_above(self, peer: Peer, size: Size, mode: Int, other: Int) 
   speed < other_speed or (speed == other_speed and mode < other)
 }
 
-spec fn Ladder.is_dead(self, peer: Peer, size: Size, mode: Int) -> Bool {
+spec fn Ladder.has_zero_rate(self, peer: Peer, size: Size, mode: Int) -> Bool {
   @stats_of(peer, size, mode).attempts > 0 and @stats_of(peer, size, mode).success_ppm == 0
 }
 
@@ -888,7 +894,13 @@ spec fn Ladder.could_beat(self, peer: Peer, size: Size, mode: Int, other: Int) -
 }
 
 // Whether the chain has a mode that's as reliable as any that fits this time.
-spec fn Ladder.has_safest(self, peer: Peer, size: Size, time: Duration, chain: Chain) -> Bool {
+spec fn Ladder.has_most_reliable(
+  self,
+  peer: Peer,
+  size: Size,
+  time: Duration,
+  chain: Chain,
+) -> Bool {
   opaque
 
   every other, mode in @modes {
@@ -902,7 +914,7 @@ spec fn Ladder.has_safest(self, peer: Peer, size: Size, time: Duration, chain: C
 
 // Whether the chain has a mode that's as slow as any that fits this time, and one that's as
 // reliable as any that fits beside it.
-spec fn Ladder.has_slowest_then_safest(
+spec fn Ladder.has_slowest_then_most_reliable(
   self,
   peer: Peer,
   size: Size,
@@ -912,7 +924,12 @@ spec fn Ladder.has_slowest_then_safest(
   opaque
 
   any step in chain.steps {
-    @has_safest(peer, size, chains.time_beside(chain, step.mode, step.attempt_time, time), chain)
+    @has_most_reliable(
+      peer,
+      size,
+      chains.time_beside(chain, step.mode, step.attempt_time, time),
+      chain,
+    )
       and every mode in @modes {
         if fits(mode, size, time) { @modes[step.mode].bits_per_second <= mode.bits_per_second }
       }

@@ -52,7 +52,7 @@ pub fn gap_between_samples(
   calls: [Call],
   last_allowance: Duration,
 ) -> Gap? {
-  claim if result is some(gap) and rates.is_gamble(peer, size, last_allowance, gap.mode) {
+  claim if result is some(gap) and rates.wait_applies(peer, size, last_allowance, gap.mode) {
     gap.messages >= 200
   }
 

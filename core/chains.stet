@@ -52,9 +52,9 @@ pub fn build(
   claim result.has_all_retries(attempts_per_mode, allowance)
   claim has_last_resort(result, rungs, allowance)
   claim if is_in_trouble and not result.steps.is_empty() {
-    has_slowest_then_safest(result, rungs, time_after_best(result, allowance))
+    has_slowest_then_most_reliable(result, rungs, spare_time(result, allowance))
   } else {
-    has_safest(result, rungs, time_after_best(result, allowance))
+    has_most_reliable(result, rungs, spare_time(result, allowance))
   }
 
   claim if is_ranked(rungs) and has_trial(result) {
@@ -85,7 +85,7 @@ pub fn build(
   best = best_that_fits(unused, allowance - chain.worst_case) else return chain
 
   spec lead = chain.steps.size
-  spec left = allowance - chain.worst_case - (best.attempt_time else 0s)
+  spec spare = allowance - chain.worst_case - (best.attempt_time else 0s)
   rescue = if is_in_trouble {
     slowest_after(trial, best, unused, allowance - chain.worst_case)
   } else {
@@ -94,29 +94,30 @@ pub fn build(
 
   spec first = trial else best
   spec slowest = rescue else if first.bits_per_second < best.bits_per_second { first } else { best }
-  prove rungs.has(slowest) and if is_in_trouble { is_as_slow_as_any(slowest, rungs, left) }
+  prove rungs.has(slowest) and if is_in_trouble { is_as_slow_as_any(slowest, rungs, spare) }
 
-  chain.add_best_to_safest(best, rescue, unused, attempts_per_mode, allowance)
+  chain.add_best_to_most_reliable(best, rescue, unused, attempts_per_mode, allowance)
   prove if trial is some(rung) { chain.has_mode(rung.mode) }
-  prove has_safest(chain, rungs, left - (rescue?.attempt_time else 0s))
+  prove has_most_reliable(chain, rungs, spare - (rescue?.attempt_time else 0s))
   if rescue is some(rung) {
     chain.add(rung, attempts_per_mode, allowance)
     prove chain.has_all_retries(attempts_per_mode, allowance)
-    prove chain.has_mode(rung.mode) and chain.worst_case >= allowance - left
+    prove chain.has_mode(rung.mode) and chain.worst_case >= allowance - spare
   } else {
     chain.add_last_resort(rungs, attempts_per_mode, allowance)
   }
 
   prove chain.steps.size > lead and is_step_of(chain.steps[lead], best)
   prove if trial is some(rung) { is_step_of(chain.steps[0], rung) }
-  prove time_after_best(chain, allowance) == left
+  prove spare_time(chain, allowance) == spare
   prove chain.has_mode(slowest.mode)
   chain
 }
 
-// Adds the best of the unused modes, the runner-up and the safest. A rescue is the last resort of a
-// link in trouble. Unless it's one of these steps, they leave time for one attempt in it.
-fn Chain.add_best_to_safest(
+// Adds the best of the unused modes, the runner-up and the most reliable mode. A rescue is the last
+// resort of a link in trouble. Unless it's one of these steps, they leave time for one attempt in
+// it.
+fn Chain.add_best_to_most_reliable(
   edit self,
   best: Rung,
   rescue: Rung?,
@@ -132,34 +133,41 @@ fn Chain.add_best_to_safest(
   }
 
   spec lead = (old @steps).size
-  spec left = allowance - old @worst_case - (best.attempt_time else 0s)
+  spec spare = allowance - old @worst_case - (best.attempt_time else 0s)
 
   claim @extends(old self, unused, most, allowance)
   claim lead < @steps.size <= 3 and is_step_of(@steps[lead], best)
-  claim allowance - left <= @worst_case <= allowance - @time_owed(rescue)
+  claim allowance - spare <= @worst_case <= allowance - @time_owed(rescue)
   claim @has_all_retries(most, allowance - @time_owed(rescue))
-  claim has_safest(self, unused, left - (rescue?.attempt_time else 0s))
+  claim has_most_reliable(self, unused, spare - (rescue?.attempt_time else 0s))
 
-  // One attempt in a safer mode is worth more than another in the one that has just failed, so its
-  // time is set aside before the best mode gets a second.
-  safest = safest_after(best, rescue, unused, allowance - @worst_case)
-  before_safest = if safest == rescue { allowance } else { allowance - @time_owed(safest) }
-  early_limit = before_safest - @time_owed(rescue)
-  @add(best, most, early_limit)
-  prove if safest is some(rung) { @can_add(rung, allowance) }
-
-  // A trial takes the runner-up's place, so that a chain never has more than four steps. The
-  // safest mode or the rescue may be the runner-up, and then a worse one shouldn't go before it.
-  runner_up =
-    unused.first_where(rung => rung == safest or rung == rescue or @can_add(rung, early_limit))
-  if not has_trial(self) and runner_up is some(rung) and rung != safest {
-    @add(rung, most, @limit_for(rung, rescue, before_safest))
+  // One attempt in a more reliable mode is worth more than another in the one that has just failed,
+  // so its time is set aside before the best mode gets a second.
+  most_reliable = most_reliable_after(best, rescue, unused, allowance - @worst_case)
+  before_most_reliable = if most_reliable == rescue {
+    allowance
+  } else {
+    allowance - @time_owed(most_reliable)
   }
 
-  prove @has_all_retries(most, before_safest - @time_owed(rescue))
-  prove if safest is some(rung) { @can_add(rung, allowance) }
-  if safest is some(rung) { @add(rung, most, @limit_for(rung, rescue, allowance)) }
-  prove unused.has(safest else best) and @has_mode((safest else best).mode)
+  early_limit = before_most_reliable - @time_owed(rescue)
+  @add(best, most, early_limit)
+  prove if most_reliable is some(rung) { @can_add(rung, allowance) }
+
+  // A trial takes the runner-up's place, so that a chain never has more than four steps. The
+  // most reliable mode or the rescue may be the runner-up, and then a worse one shouldn't go before
+  // it.
+  runner_up = unused.first_where(
+    rung => rung == most_reliable or rung == rescue or @can_add(rung, early_limit)
+  )
+  if not has_trial(self) and runner_up is some(rung) and rung != most_reliable {
+    @add(rung, most, @limit_for(rung, rescue, before_most_reliable))
+  }
+
+  prove @has_all_retries(most, before_most_reliable - @time_owed(rescue))
+  prove if most_reliable is some(rung) { @can_add(rung, allowance) }
+  if most_reliable is some(rung) { @add(rung, most, @limit_for(rung, rescue, allowance)) }
+  prove unused.has(most_reliable else best) and @has_mode((most_reliable else best).mode)
 }
 
 // The rates lag behind a sudden fade, so the last resort goes by speed alone.
@@ -175,15 +183,15 @@ fn Chain.add_last_resort(edit self, rungs: [Rung], most: Attempts, allowance: Du
 // Returns the slowest mode that fits after one attempt in the best, if it's slower than both that
 // and the trial.
 fn slowest_after(trial: Rung?, best: Rung, rungs: [Rung], time: Duration) -> Rung? {
-  left = time - try best.attempt_time
+  spare = time - try best.attempt_time
   speed = min(best.bits_per_second, (trial else best).bits_per_second)
-  slower = rungs.filter(rung => rung.bits_per_second < speed and rung.fits(left))
+  slower = rungs.filter(rung => rung.bits_per_second < speed and rung.fits(spare))
   slower.min_by(rung => rung.bits_per_second)
 }
 
-// Returns the safest mode that's safer than the best, and fits after one attempt in that. It may be
-// the rescue, but can't take the rescue's time.
-fn safest_after(best: Rung, rescue: Rung?, rungs: [Rung], time: Duration) -> Rung? {
+// Returns the most reliable mode that's more reliable than the best, and fits after one attempt in
+// that. It may be the rescue, but can't take the rescue's time.
+fn most_reliable_after(best: Rung, rescue: Rung?, rungs: [Rung], time: Duration) -> Rung? {
   proved require if rescue is some(rung) { fits_after(best, rung, time) }
 
   claim if result is some(rung) { rungs.has(rung) and fits_after(best, rung, time) }
@@ -194,13 +202,15 @@ fn safest_after(best: Rung, rescue: Rung?, rungs: [Rung], time: Duration) -> Run
     }
   }
 
-  left = time - try best.attempt_time
-  spare = left - (rescue?.attempt_time else 0s)
-  safer = rungs.filter(rung => safety(rung) > safety(best) and (rung == rescue or rung.fits(spare)))
-  safer.max_by(safety)
+  spare = time - try best.attempt_time
+  unclaimed = spare - (rescue?.attempt_time else 0s)
+  more_reliable = rungs.filter(
+    rung => reliability(rung) > reliability(best) and (rung == rescue or rung.fits(unclaimed))
+  )
+  more_reliable.max_by(reliability)
 }
 
-fn safety(rung: Rung) -> (Int, Int) { (rung.stats.success_ppm, -rung.bits_per_second) }
+fn reliability(rung: Rung) -> (Int, Int) { (rung.stats.success_ppm, -rung.bits_per_second) }
 
 fn Chain.has_mode(self, mode: Int) -> Bool { @steps.any(step => step.mode == mode) }
 
@@ -298,14 +308,14 @@ pub spec fn has_last_resort(chain: Chain, rungs: [Rung], limit: Duration) -> Boo
 }
 
 // What's left of the allowance after the trial, if there is one, and one attempt in the next step.
-pub spec fn time_after_best(chain: Chain, allowance: Duration) -> Duration {
+pub spec fn spare_time(chain: Chain, allowance: Duration) -> Duration {
   first = chain.steps.get(0)?.attempt_time else 0s
   second = chain.steps.get(1)?.attempt_time else 0s
   if has_trial(chain) { allowance - first - second } else { allowance - first }
 }
 
 // Whether the chain has a mode that's as reliable as any rung that fits this time.
-pub spec fn has_safest(chain: Chain, rungs: [Rung], time: Duration) -> Bool {
+pub spec fn has_most_reliable(chain: Chain, rungs: [Rung], time: Duration) -> Bool {
   every other in rungs {
     if other.fits(time) {
       any rung in rungs {
@@ -317,11 +327,11 @@ pub spec fn has_safest(chain: Chain, rungs: [Rung], time: Duration) -> Bool {
 
 // Whether the chain has a mode that's as slow as any rung that fits this time, and one that's as
 // reliable as any that fits beside it.
-pub spec fn has_slowest_then_safest(chain: Chain, rungs: [Rung], time: Duration) -> Bool {
+pub spec fn has_slowest_then_most_reliable(chain: Chain, rungs: [Rung], time: Duration) -> Bool {
   any rung in rungs {
     chain.has_mode(rung.mode)
       and is_as_slow_as_any(rung, rungs, time)
-      and has_safest(chain, rungs, time_beside(chain, rung.mode, rung.attempt_time, time))
+      and has_most_reliable(chain, rungs, time_beside(chain, rung.mode, rung.attempt_time, time))
   }
 }
 
@@ -331,7 +341,7 @@ pub spec fn is_as_slow_as_any(rung: Rung, rungs: [Rung], time: Duration) -> Bool
   }
 }
 
-// What an attempt in this mode leaves of `time_after_best`, which has already allowed for the
+// What an attempt in this mode leaves of `spare_time`, which has already allowed for the
 // trial and the best.
 pub spec fn time_beside(
   chain: Chain,

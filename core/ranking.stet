@@ -40,7 +40,7 @@ pub fn rank(modes: [Mode], history: History, size: Size) -> List<Rung> {
 // to the slower mode, as the sturdier.
 fn ranks_before(a: Rung, b: Rung) -> Bool {
   if a.outperforms(b) or b.outperforms(a) { return a.outperforms(b) }
-  (a.is_dead(), a.bits_per_second) < (b.is_dead(), b.bits_per_second)
+  (a.has_zero_rate(), a.bits_per_second) < (b.has_zero_rate(), b.bits_per_second)
 }
 
 // The rungs come best first.
@@ -71,7 +71,7 @@ pub fn Rung.fits(self, time: Duration) -> Bool { @attempt_time is some(needed) a
 
 pub fn Rung.is_tried(self) -> Bool { @stats.attempts > 0 }
 
-fn Rung.is_dead(self) -> Bool { @is_tried() and @stats.success_ppm == 0 }
+fn Rung.has_zero_rate(self) -> Bool { @is_tried() and @stats.success_ppm == 0 }
 
 pub spec fn is_ranked(rungs: [Rung]) -> Bool {
   (every rung in rungs { is_timed(rung) }) and every i in 0..rungs.size {

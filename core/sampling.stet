@@ -44,7 +44,7 @@ pub fn Sampler.next(
   claim @messages == old @messages + 1
   claim @credit == min(old @credit + @percent - if result is none { 0 } else { 100 }, 99)
   claim if may_sample and old @credit + @percent >= 100 and not (old self).is_put_off() {
-    (result is not none) == (old self).has_hopeful(rungs, allowance, is_in_trouble)
+    (result is not none) == (old self).has_candidate(rungs, allowance, is_in_trouble)
   }
 
   claim if (old self).is_put_off() { result is none }
@@ -64,13 +64,14 @@ pub fn Sampler.next(
   // The sample is the mode that's first in line, and it alone goes to the back.
   claim if result is some(rung) {
     (old self).is_first_in_line(rung, rungs, allowance, is_in_trouble) and every other: Int {
-      other == rung.mode or @last_turn(other) < @last_turn(rung.mode)
+      other == rung.mode or @last_sample(other) < @last_sample(rung.mode)
     }
   }
 
-  claim if result is some(rung) { @last_turn(rung.mode) == @messages }
+  claim if result is some(rung) { @last_sample(rung.mode) == @messages }
   claim every mode: Int {
-    (result is some(rung) and rung.mode == mode) or @last_turn(mode) == (old self).last_turn(mode)
+    (result is some(rung) and rung.mode == mode)
+      or @last_sample(mode) == (old self).last_sample(mode)
   }
 
   claim @requested == if result?.mode == old @requested { none } else { old @requested }
@@ -93,13 +94,13 @@ pub fn Sampler.next(
 
 // Whether the next message goes without a sample, even if one has been earned.
 pub fn Sampler.is_put_off(self) -> Bool {
-  (i128(@messages) + 1) * @percent < 100 + start_delay(@link_number)
+  (i128(@messages) + 1) * @percent < 100 + first_delay(@link_number)
     or loses_toss(@link_number, @messages)
 }
 
 // How much more than its cost a link has to earn before its first sample. An early one would
 // overspend the share. Steps of 2^32 over the golden ratio spread any run of links evenly.
-fn start_delay(link_number: Int) -> Credit {
+fn first_delay(link_number: Int) -> Credit {
   fraction = u32.wrap(link_number) *% 2_654_435_769
   (Int(fraction) * 100) >> 32
 }
@@ -111,10 +112,10 @@ fn loses_toss(link_number: Int, message_number: Int) -> Bool {
   coin.below(2) == 0
 }
 
-// The modes that are worth sampling take turns, starting from the quickest. A request only lets one
-// of them jump the line, and never makes a mode worth sampling or shortens a failing one's wait.
+// The candidates take turns, starting from the quickest. A request only lets one of them jump the
+// line, and never makes a mode a candidate or shortens a failing one's wait.
 fn Sampler.first_in_line(self, rungs: [Rung], allowance: Duration, is_in_trouble: Bool) -> Rung? {
-  claim (result is not none) == @has_hopeful(rungs, allowance, is_in_trouble)
+  claim (result is not none) == @has_candidate(rungs, allowance, is_in_trouble)
   claim if result is some(rung) { rungs.has(rung) and rung.fits(allowance) }
   claim if result is some(rung) {
     best_that_fits(rungs, allowance) is some(best) and rung.mode != best.mode
@@ -140,13 +141,13 @@ fn Sampler.first_in_line(self, rungs: [Rung], allowance: Duration, is_in_trouble
     beating_the_best_is_enough(rung, best, other)
   }
 
-  hopefuls = rungs.filter(rung => @is_hopeful(rung, best, allowance, is_in_trouble))
-  hopefuls.first_where(rung => rung.mode == @requested)
-    else hopefuls.min_by(rung => (@last_sampled.get(rung.mode) else 0, rung.attempt_picoseconds))
+  candidates = rungs.filter(rung => @is_candidate(rung, best, allowance, is_in_trouble))
+  candidates.first_where(rung => rung.mode == @requested)
+    else candidates.min_by(rung => (@last_sampled.get(rung.mode) else 0, rung.attempt_picoseconds))
 }
 
 // Whether the next message may sample this mode.
-pub fn Sampler.is_hopeful(
+pub fn Sampler.is_candidate(
   self,
   rung: Rung,
   best: Rung,
@@ -187,10 +188,10 @@ fn could_replace(rung: Rung, best: Rung) -> Bool {
 }
 
 // Messages are numbered from 1, so this is 0 if the mode has never been sampled.
-pub spec fn Sampler.last_turn(self, mode: Int) -> Int { @last_sampled.get(mode) else 0 }
+pub spec fn Sampler.last_sample(self, mode: Int) -> Int { @last_sampled.get(mode) else 0 }
 
-// Whether this mode is requested, or else no mode that's worth sampling is requested or had its
-// last turn before this one did.
+// Whether this mode is requested, or else no candidate is requested or was last sampled before
+// this one was.
 pub spec fn Sampler.is_first_in_line(
   self,
   rung: Rung,
@@ -199,21 +200,21 @@ pub spec fn Sampler.is_first_in_line(
   is_in_trouble: Bool,
 ) -> Bool {
   best_that_fits(rungs, allowance) is some(best) and every other in rungs {
-    if rung.mode != @requested and @is_hopeful(other, best, allowance, is_in_trouble) {
-      other.mode != @requested and @last_turn(rung.mode) <= @last_turn(other.mode)
+    if rung.mode != @requested and @is_candidate(other, best, allowance, is_in_trouble) {
+      other.mode != @requested and @last_sample(rung.mode) <= @last_sample(other.mode)
     }
   }
 }
 
 // Whether some mode that fits could replace the best one that does, and needn't wait.
-pub spec fn Sampler.has_hopeful(
+pub spec fn Sampler.has_candidate(
   self,
   rungs: [Rung],
   allowance: Duration,
   is_in_trouble: Bool,
 ) -> Bool {
   best_that_fits(rungs, allowance) is some(best)
-    and any rung in rungs { @is_hopeful(rung, best, allowance, is_in_trouble) }
+    and any rung in rungs { @is_candidate(rung, best, allowance, is_in_trouble) }
 }
 
 pub spec fn could_beat(rung: Rung, other: Rung) -> Bool {

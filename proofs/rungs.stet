@@ -68,7 +68,7 @@ proof fn fallback_holds_for_modes<Peer: Key + Copy + Owned>(
   allowance: Duration,
   chain: Chain,
 ) {
-  spec left = chains.time_after_best(chain, allowance)
+  spec spare = chains.spare_time(chain, allowance)
 
   require ladder.is_ranking(peer, size, rungs)
   require every step in chain.steps {
@@ -80,21 +80,26 @@ proof fn fallback_holds_for_modes<Peer: Key + Copy + Owned>(
   require if has_trial(chain) { chains.has_best_behind_trial(chain, rungs, allowance) }
 
   claim ladder.has_last_resort(size, allowance, chain)
-  claim if chains.has_safest(chain, rungs, left) { ladder.has_safest(peer, size, left, chain) }
-  claim if chains.has_slowest_then_safest(chain, rungs, left) {
-    ladder.has_slowest_then_safest(peer, size, left, chain)
+  claim if chains.has_most_reliable(chain, rungs, spare) {
+    ladder.has_most_reliable(peer, size, spare, chain)
+  }
+
+  claim if chains.has_slowest_then_most_reliable(chain, rungs, spare) {
+    ladder.has_slowest_then_most_reliable(peer, size, spare, chain)
   }
 
   claim if has_trial(chain) { ladder.has_best_behind_trial(peer, size, allowance, chain) }
 
   prove every time: Duration {
-    if chains.has_safest(chain, rungs, time) { ladder.has_safest(peer, size, time, chain) }
+    if chains.has_most_reliable(chain, rungs, time) {
+      ladder.has_most_reliable(peer, size, time, chain)
+    }
   }
 
   prove every rung in rungs {
-    if chains.is_as_slow_as_any(rung, rungs, left) {
+    if chains.is_as_slow_as_any(rung, rungs, spare) {
       every mode in ladder.modes {
-        if fits(mode, size, left) {
+        if fits(mode, size, spare) {
           ladder.modes[rung.mode].bits_per_second <= mode.bits_per_second
         }
       }
@@ -102,8 +107,8 @@ proof fn fallback_holds_for_modes<Peer: Key + Copy + Owned>(
   }
 }
 
-// A mode that's worth sampling, and needn't wait, has a rung that the sampler finds hopeful too.
-proof fn hopeful_holds_for_rungs<Peer: Key + Copy + Owned>(
+// A mode that's a candidate has a rung that the sampler takes for one too.
+proof fn candidate_holds_for_rungs<Peer: Key + Copy + Owned>(
   ladder: Ladder<Peer>,
   peer: Peer,
   size: Size,
@@ -115,16 +120,16 @@ proof fn hopeful_holds_for_rungs<Peer: Key + Copy + Owned>(
   require ladder.is_ranking(peer, size, rungs)
 
   claim every rung in rungs {
-    if ladder.is_hopeful(peer, size, allowance, rung.mode) {
+    if ladder.is_candidate(peer, size, allowance, rung.mode) {
       best_that_fits(rungs, allowance) is some(best)
-        and sampler.is_hopeful(rung, best, allowance, ladder.is_in_trouble(peer, size))
+        and sampler.is_candidate(rung, best, allowance, ladder.is_in_trouble(peer, size))
     }
   }
 
   first_rung_is_best(ladder, peer, size, rungs, allowance)
 }
 
-proof fn hopeful_has_a_rung<Peer: Key + Copy + Owned>(
+proof fn candidate_has_a_rung<Peer: Key + Copy + Owned>(
   ladder: Ladder<Peer>,
   peer: Peer,
   size: Size,
@@ -133,11 +138,11 @@ proof fn hopeful_has_a_rung<Peer: Key + Copy + Owned>(
 ) {
   require ladder.is_ranking(peer, size, rungs)
 
-  claim if ladder.has_hopeful(peer, size, allowance) {
-    ladder.sampler_of(peer, size).has_hopeful(rungs, allowance, ladder.is_in_trouble(peer, size))
+  claim if ladder.has_candidate(peer, size, allowance) {
+    ladder.sampler_of(peer, size).has_candidate(rungs, allowance, ladder.is_in_trouble(peer, size))
   }
 
-  hopeful_holds_for_rungs(ladder, peer, size, rungs, allowance)
+  candidate_holds_for_rungs(ladder, peer, size, rungs, allowance)
 }
 
 proof fn line_holds_for_modes<Peer: Key + Copy + Owned>(
@@ -155,21 +160,21 @@ proof fn line_holds_for_modes<Peer: Key + Copy + Owned>(
   require ladder.sampler_of(peer, size).is_first_in_line(sample, rungs, allowance, is_in_trouble)
 
   claim sample.mode == request or ladder.is_in_turn(peer, size, allowance, sample.mode)
-  claim if request is some(mode) and ladder.is_hopeful(peer, size, allowance, mode) {
+  claim if request is some(mode) and ladder.is_candidate(peer, size, allowance, mode) {
     sample.mode == mode
   }
 
-  hopeful_holds_for_rungs(ladder, peer, size, rungs, allowance)
+  candidate_holds_for_rungs(ladder, peer, size, rungs, allowance)
 }
 
 // This is why `plan` needn't look for a head start without a hint or borrowing.
-proof fn favorite_needs_a_source<Peer: Key + Copy + Owned>(
+proof fn head_start_needs_a_source<Peer: Key + Copy + Owned>(
   ladder: Ladder<Peer>,
   peer: Peer,
   size: Size,
   allowance: Duration,
 ) {
-  claim if ladder.has_favorite(peer, size, allowance) {
+  claim if ladder.any_qualifies(peer, size, allowance) {
     ladder.options.borrowing or ladder.hints.has(peer)
   }
 }

@@ -3,7 +3,7 @@
 import ladder { Ladder, Mode, Options, Problem, Step }
 import ./helpers { fast, medium, planned, send, slow, taught, three_with_overhead }
 
-test "a chain falls back from the best mode to the safest" {
+test "a chain falls back from the best mode to the most reliable mode" {
   var rates = taught(100, 90, 70)
   chain = rates.plan("buoy", 9, 1s)
   expect chain.steps == [
@@ -15,7 +15,7 @@ test "a chain falls back from the best mode to the safest" {
   expect chain.worst_case == 28ms
 }
 
-test "a shorter allowance drops retries before it drops the safest mode" {
+test "a shorter allowance drops retries before it drops the most reliable mode" {
   rates = taught(100, 90, 70)
   expect planned(rates, 28ms) == [(fast, 2), (medium, 2), (slow, 2)]
   expect planned(rates, 28ms - 1us) == [(fast, 2), (medium, 2), (slow, 1)]
@@ -37,7 +37,7 @@ test "a new peer starts in the slowest mode that fits" {
   expect planned(rates, 8ms) == [(medium, 2), (fast, 1)]
 }
 
-test "a worse mode doesn't go before the safest" {
+test "a worse mode doesn't go before the most reliable mode" {
   expect planned(taught(80, 100, 90), 1s) == [(fast, 2), (medium, 2), (slow, 2)]
 }
 

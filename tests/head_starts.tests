@@ -201,7 +201,7 @@ fn send_ten(hint: Int?, working_modes: Int) -> Totals {
   }
 }
 
-test "a hint speeds up a new peer's first ten messages, even if it's too hopeful" {
+test "a hint speeds up a new peer's first ten messages, even if it's too high" {
   expect send_ten(none, 8) == Totals { time: 21_500us, head_starts: 0, delivered: 10 }
   expect send_ten(7, 8) == Totals { time: 3730us, head_starts: 1, delivered: 10 }
   expect send_ten(7, 5) == Totals { time: 12_257us, head_starts: 4, delivered: 10 }

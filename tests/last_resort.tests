@@ -6,7 +6,7 @@ import ./helpers {
   slow, taught, teach, three_modes, three_with_overhead,
 }
 
-test "the slowest mode is a last resort, even if it looks dead, but takes no time from others" {
+test "the slowest mode is a last resort, even at a rate of 0, but takes no time from others" {
   rates = taught(0, 70, 90)
   expect planned(rates, 1s) == [(fast, 2), (medium, 2), (slow, 2)]
   expect planned(rates, 11ms) == [(fast, 2), (medium, 2)]
@@ -64,7 +64,7 @@ fn troubled(listed: [Mode], percents: [Int]) -> Ladder<Text> {
   rates
 }
 
-test "in trouble, time is only set aside once for a last resort that's also the safest" {
+test "in trouble, time is set aside once for a last resort that's also the most reliable" {
   rates = troubled(three_with_overhead, [100, 90, 70])
   expect planned(rates, 14ms) == [(fast, 2), (slow, 1)]
   expect planned(rates, 20ms) == [(fast, 2), (medium, 2), (slow, 1)]

@@ -96,24 +96,25 @@ fn expected_steps(
     draft.reserve(rates, slowest)
   }
 
-  var safest = best
+  var most_reliable = best
   for mode in usable {
-    is_safer = rate(rates, mode) > rate(rates, safest)
-      or (rate(rates, mode) == rate(rates, safest) and speed(rates, mode) < speed(rates, safest))
-    if is_safer and draft.has_room(rates, mode) { safest = mode }
+    is_more_reliable = rate(rates, mode) > rate(rates, most_reliable)
+      or (rate(rates, mode) == rate(rates, most_reliable)
+        and speed(rates, mode) < speed(rates, most_reliable))
+    if is_more_reliable and draft.has_room(rates, mode) { most_reliable = mode }
   }
 
-  draft.reserve(rates, safest)
+  draft.reserve(rates, most_reliable)
   draft.give(rates, best, most)
   for mode in usable[1..] {
-    if trial is not none or mode == safest { break }
+    if trial is not none or mode == most_reliable { break }
     if draft.has_room(rates, mode) {
       draft.give(rates, mode, most)
       break
     }
   }
 
-  if safest != best { draft.give(rates, safest, most) }
+  if most_reliable != best { draft.give(rates, most_reliable, most) }
 
   for mode in slowest_first {
     if draft.has(mode) { break }
@@ -131,15 +132,15 @@ fn expected_steps(
 fn expected_sample(rates: Ladder<Int>, past: Past, allowance_ms: Int) -> Int? {
   usable = rates.ranking(0, size).filter(mode => ms(rates, mode) <= allowance_ms)
   best = usable[0]
-  hopefuls = usable[1..].filter(mode => {
+  candidates = usable[1..].filter(mode => {
     is_risky = ms(rates, mode) + ms(rates, best) > allowance_ms
     1_000_000 * ms(rates, best) > rate(rates, best) * ms(rates, mode)
       and not (is_risky and past.bars_risky_sample(mode, best))
   })
 
-  if past.request is some(requested) and hopefuls.has(requested) { return requested }
-  hopefuls.filter(mode => not past.messages.has(mode)).min_by(mode => ms(rates, mode))
-    else hopefuls.min_by(mode => past.messages.find_last_where(other => other == mode) else 0)
+  if past.request is some(requested) and candidates.has(requested) { return requested }
+  candidates.filter(mode => not past.messages.has(mode)).min_by(mode => ms(rates, mode))
+    else candidates.min_by(mode => past.messages.find_last_where(other => other == mode) else 0)
 }
 
 fn expected_rate(rates: Ladder<Int>, past: Past, mode: Int) -> Int {
@@ -239,11 +240,11 @@ fn compare_with_model(
     steps = outline(chain)
     expect steps == expected_steps(rates, trial, allowance_ms, past.is_in_trouble())
 
-    // Trouble never changes the first mode, or a chain that has time to spare for any mode.
+    // Trouble never changes the first mode, or a chain that has time left over for any mode.
     untroubled = expected_steps(rates, trial, allowance_ms, false)
-    spare_ms = allowance_ms - untroubled.sum(step => step.1 * ms(rates, step.0))
+    ms_left_over = allowance_ms - untroubled.sum(step => step.1 * ms(rates, step.0))
     expect steps[0].0 == untroubled[0].0
-    if rates.ranking(0, size).all(mode => ms(rates, mode) <= spare_ms) {
+    if rates.ranking(0, size).all(mode => ms(rates, mode) <= ms_left_over) {
       expect steps == untroubled
     }
 

@@ -24,7 +24,7 @@ test "overhead counts for more in a small message" {
   expect rates.ranking("buoy", 129) == [1, 0]
 }
 
-test "untried modes rank below those that deliver and above dead ones, slowest first" {
+test "untried modes rank below those that deliver and above a rate of 0, slowest first" {
   var rates = Ladder<Text>.new(three_with_overhead)
   expect rates.ranking("buoy", 9) == [slow, medium, fast]
   teach(edit rates, slow, 0)

@@ -53,7 +53,7 @@ fn check_first_mode(rates: Ladder<Peer>, message: Message, allowance: Duration, 
   }
 }
 
-fn send(
+fn send_and_check(
   edit rates: Ladder<Peer>,
   edit log: Log,
   message: Message,
@@ -101,7 +101,7 @@ test "the rules hold for any modes and calls" (listed: Modes, calls: Calls, sett
       :send(message, times, allowance_ms, delivers) => {
         edit log = logs.get_or_insert((message.peer, message.size > 100), Log {})
         for _ in 0..times {
-          send(edit rates, edit log, message, Int(allowance_ms) * 1ms, delivers)
+          send_and_check(edit rates, edit log, message, Int(allowance_ms) * 1ms, delivers)
         }
       }
       :forget(peer) => {
