@@ -7,6 +7,7 @@ pub module
 // So what a ladder calls asks for such facts by `proved require` (test/generic_guards.sh).
 must only panic explicitly
 
+part claims/chains, claims/head_starts, claims/links, claims/ranking, claims/rates, claims/samples
 part proofs/rungs
 
 import ./core/chains { has_trial }
@@ -619,347 +620,4 @@ fn Ladder.use_link(edit self, peer: Peer, size: Size) -> edit Link {
 fn Ladder.link(self, peer: Peer, size: Size) -> read Link? {
   links = try @peers.get(peer)
   links.get(@size_class(size))
-}
-
-pub spec fn Ladder.stats_of(self, peer: Peer, size: Size, mode: Int) -> Stats {
-  if @link(peer, size) is some(link) and 0 <= mode < link.history.mode_count() {
-    link.history.stats(mode)
-  } else {
-    Stats {}
-  }
-}
-
-// What a link has saved toward its next sample, in hundredths of a sample.
-pub spec fn Ladder.credit_of(self, peer: Peer, size: Size) -> Int {
-  claim 0 <= result < 100
-
-  if @link(peer, size) is some(link) { link.sampler.credit } else { 0 }
-}
-
-// Whether every link but this one is just as it was.
-spec fn Ladder.keeps_other_links(self, before: Ladder<Peer>, peer: Peer, size: Size) -> Bool {
-  every other_peer: Peer, other_size: Size {
-    (other_peer == peer and @size_class(other_size) == @size_class(size))
-      or identical(@link(other_peer, other_size), before.link(other_peer, other_size))
-  }
-}
-
-// A mode's success rate as it's kept, in parts per trillion.
-spec fn Ladder.rate_of(self, peer: Peer, size: Size, mode: Int) -> Int {
-  if @link(peer, size) is some(link) { link.history.rate(mode) } else { 0 }
-}
-
-// How much evidence there is behind a mode's rate.
-spec fn Ladder.weight_of(self, peer: Peer, size: Size, mode: Int) -> Int {
-  if @link(peer, size) is some(link) { link.history.weight(mode) } else { 0 }
-}
-
-// How many of a link's attempts have been lost since its last delivery.
-spec fn Ladder.losses_of(self, peer: Peer, size: Size) -> Int {
-  if @link(peer, size) is some(link) { link.history.losses_in_a_row } else { 0 }
-}
-
-// The same, counting only one mode's attempts.
-spec fn Ladder.mode_losses_of(self, peer: Peer, size: Size, mode: Int) -> Int {
-  if @link(peer, size) is some(link) { link.history.mode_losses_in_a_row(mode) } else { 0 }
-}
-
-spec fn Ladder.is_in_trouble(self, peer: Peer, size: Size) -> Bool { @losses_of(peer, size) >= 4 }
-
-spec fn Ladder.is_failing(self, peer: Peer, size: Size, mode: Int) -> Bool {
-  @mode_losses_of(peer, size, mode) >= 3
-}
-
-// The sampler that a link has, or would be given.
-spec fn Ladder.sampler_of(self, peer: Peer, size: Size) -> Sampler {
-  if @link(peer, size) is some(link) {
-    link.sampler
-  } else {
-    Sampler.new(@options.sample_percent, @links_made)
-  }
-}
-
-// The number of the message that last sampled a mode, counting from 1, or 0 if none has.
-pub spec fn Ladder.last_sample_of(self, peer: Peer, size: Size, mode: Int) -> Int {
-  claim 0 <= result <= @messages_of(peer, size)
-
-  if @link(peer, size) is some(link) { link.sampler.last_sample(mode) } else { 0 }
-}
-
-// The mode of a link's standing request.
-spec fn Ladder.request_of(self, peer: Peer, size: Size) -> Int? {
-  if @link(peer, size) is some(link) { link.sampler.requested } else { none }
-}
-
-// How many chains a link has been given.
-pub spec fn Ladder.messages_of(self, peer: Peer, size: Size) -> Int {
-  if @link(peer, size) is some(link) { link.sampler.messages } else { 0 }
-}
-
-// Whether a link's next message brings its credit up to a whole sample, and isn't put off.
-spec fn Ladder.is_sample_due(self, peer: Peer, size: Size) -> Bool {
-  @credit_of(peer, size) + @options.sample_percent >= 100
-    and not @sampler_of(peer, size).is_put_off()
-}
-
-// Whether sampling this mode would risk the message on a failing mode, when it still has something
-// to lose: the link isn't in trouble, or the best mode that fits the message isn't failing.
-pub spec fn Ladder.wait_applies(
-  self,
-  peer: Peer,
-  size: Size,
-  allowance: Duration,
-  mode: Int,
-) -> Bool {
-  opaque
-
-  0 <= mode < @modes.size
-    and @is_failing(peer, size, mode)
-    and @modes[mode].attempt_time(size) is some(time)
-    and any best in 0..@modes.size {
-      @is_best(peer, size, allowance, best)
-        and not fits(@modes[best], size, allowance - time)
-        and (not @is_in_trouble(peer, size) or not @is_failing(peer, size, best))
-    }
-}
-
-// Whether a mode has never been sampled, or was at least 200 messages before the link's next.
-spec fn Ladder.has_waited(self, peer: Peer, size: Size, mode: Int) -> Bool {
-  last = @last_sample_of(peer, size, mode)
-  last == 0 or @messages_of(peer, size) + 1 >= last + 200
-}
-
-// Whether a mode other than the best fits and needn't wait, and if it never failed would still
-// match the best one after a picosecond was taken off the best one's time.
-spec fn Ladder.is_candidate(self, peer: Peer, size: Size, allowance: Duration, mode: Int) -> Bool {
-  opaque
-
-  0 <= mode < @modes.size and any best in 0..@modes.size {
-    @is_best(peer, size, allowance, best)
-      and mode != best
-      and fits(@modes[mode], size, allowance)
-      and (@has_waited(peer, size, mode) or not @wait_applies(peer, size, allowance, mode))
-      and perfect * (attempt_picoseconds(@modes[best], size) - 1)
-        >= @stats_of(peer, size, best).success_ppm * attempt_picoseconds(@modes[mode], size)
-  }
-}
-
-spec fn Ladder.has_candidate(self, peer: Peer, size: Size, allowance: Duration) -> Bool {
-  opaque
-
-  any mode in 0..@modes.size { @is_candidate(peer, size, allowance, mode) }
-}
-
-// Whether no mode that could be sampled has waited longer than this one.
-spec fn Ladder.is_in_turn(self, peer: Peer, size: Size, allowance: Duration, mode: Int) -> Bool {
-  opaque
-
-  every other in 0..@modes.size {
-    if @is_candidate(peer, size, allowance, other) {
-      @last_sample_of(peer, size, mode) <= @last_sample_of(peer, size, other)
-    }
-  }
-}
-
-// A mode's expected rate, in parts per million. The claims of `borrowed_rate` say what that is.
-spec fn Ladder.expected_rate(self, peer: Peer, size: Size, mode: Int) -> Int {
-  claim 0 <= result <= perfect
-
-  own = @stats_of(peer, size, mode)
-  if own.attempts > 0 { return own.success_ppm }
-  if not (0 <= mode < @modes.size) { return 0 }
-  if @options.borrowing
-      and @peers.get(peer) is some(links)
-      and borrowed_rate(links, @size_class(size), mode) is some(rate) {
-    return rate
-  }
-
-  if @is_hinted(peer, mode) { perfect } else { 0 }
-}
-
-spec fn Link.has_tried(self, mode: Int) -> Bool { @history.stats(mode).attempts > 0 }
-
-spec fn Link.lends(self, mode: Int, rate: Int) -> Bool {
-  @has_tried(mode) and @history.stats(mode).success_ppm == rate
-}
-
-// Whether one class is nearer to this one than another is, or else as near and no smaller.
-spec fn is_as_near(lender: Int, other: Int, class: Int) -> Bool {
-  gap = (lender - class).abs()
-  gap < (other - class).abs() or (gap == (other - class).abs() and lender >= other)
-}
-
-spec fn Ladder.is_hinted(self, peer: Peer, mode: Int) -> Bool {
-  @hints.get(peer) is some(speed) and @modes[mode].bits_per_second <= speed
-}
-
-// Whether the peer's hint covers a mode, or borrowing is on and the mode works for this same peer.
-spec fn Ladder.is_vouched_for(self, peer: Peer, mode: Int) -> Bool {
-  opaque
-
-  @is_hinted(peer, mode)
-    or (@options.borrowing
-      and @peers.get(peer) is some(links)
-      and any _, link in links { link.history.stats(mode).success_ppm > 0 })
-}
-
-// Whether a mode is expected to deliver more messages in a given time than another is.
-spec fn Ladder.is_favored(self, peer: Peer, size: Size, mode: Int, other: Int) -> Bool {
-  opaque
-
-  @expected_rate(peer, size, mode) * attempt_picoseconds(@modes[other], size)
-    > @expected_rate(peer, size, other) * attempt_picoseconds(@modes[mode], size)
-}
-
-// Whether a mode qualifies for a head start.
-spec fn Ladder.qualifies(self, peer: Peer, size: Size, allowance: Duration, mode: Int) -> Bool {
-  opaque
-
-  @stats_of(peer, size, mode).attempts <= 0
-    and @modes[mode].attempt_time(size) is some(time)
-    and any best in 0..@modes.size {
-      @is_best(peer, size, allowance, best)
-        and @is_favored(peer, size, mode, best)
-        and fits(@modes[best], size, allowance - time)
-    }
-}
-
-spec fn Ladder.any_qualifies(self, peer: Peer, size: Size, allowance: Duration) -> Bool {
-  opaque
-
-  any mode in 0..@modes.size { @qualifies(peer, size, allowance, mode) }
-}
-
-// Whether a mode qualifies, and no other that does is preferred to it.
-spec fn Ladder.is_head_start(self, peer: Peer, size: Size, allowance: Duration, mode: Int) -> Bool {
-  opaque
-
-  @qualifies(peer, size, allowance, mode) and every other in 0..@modes.size {
-    if @qualifies(peer, size, allowance, other) { not @is_preferred(peer, size, other, mode) }
-  }
-}
-
-// The higher expected throughput goes first, then the lower speed, then the earlier in the list.
-spec fn Ladder.is_preferred(self, peer: Peer, size: Size, mode: Int, other: Int) -> Bool {
-  opaque
-
-  if @is_favored(peer, size, mode, other) { return true }
-  if @is_favored(peer, size, other, mode) { return false }
-  speed = @modes[mode].bits_per_second
-  other_speed = @modes[other].bits_per_second
-  speed < other_speed or (speed == other_speed and mode < other)
-}
-
-// Whether a mode delivers at least as many messages in a given time as another does.
-spec fn Ladder.is_as_good(self, peer: Peer, size: Size, mode: Int, other: Int) -> Bool {
-  opaque
-
-  @stats_of(peer, size, mode).success_ppm * attempt_picoseconds(@modes[other], size)
-    >= @stats_of(peer, size, other).success_ppm * attempt_picoseconds(@modes[mode], size)
-}
-
-// Whether a mode is the first in the ranking, of those that fit this time.
-spec fn Ladder.is_best(self, peer: Peer, size: Size, time: Duration, mode: Int) -> Bool {
-  opaque
-
-  fits(@modes[mode], size, time) and every other in 0..@modes.size {
-    other == mode or not fits(@modes[other], size, time) or @ranks_above(peer, size, mode, other)
-  }
-}
-
-// The order of the ranking. Of two modes with the same throughput, one whose rate is known to be 0
-// goes last, and otherwise the slower goes first, and then the earlier in the list.
-spec fn Ladder.ranks_above(self, peer: Peer, size: Size, mode: Int, other: Int) -> Bool {
-  if not @is_as_good(peer, size, other, mode) { return true }
-  if not @is_as_good(peer, size, mode, other) { return false }
-  if @has_zero_rate(peer, size, mode) != @has_zero_rate(peer, size, other) {
-    return @has_zero_rate(peer, size, other)
-  }
-
-  speed = @modes[mode].bits_per_second
-  other_speed = @modes[other].bits_per_second
-  speed < other_speed or (speed == other_speed and mode < other)
-}
-
-spec fn Ladder.has_zero_rate(self, peer: Peer, size: Size, mode: Int) -> Bool {
-  @stats_of(peer, size, mode).attempts > 0 and @stats_of(peer, size, mode).success_ppm == 0
-}
-
-// Whether a mode that never failed would deliver more messages in a given time than another does.
-spec fn Ladder.could_beat(self, peer: Peer, size: Size, mode: Int, other: Int) -> Bool {
-  opaque
-
-  perfect * attempt_picoseconds(@modes[other], size)
-    > @stats_of(peer, size, other).success_ppm * attempt_picoseconds(@modes[mode], size)
-}
-
-// Whether the chain has a mode that's as reliable as any that fits this time.
-spec fn Ladder.has_most_reliable(
-  self,
-  peer: Peer,
-  size: Size,
-  time: Duration,
-  chain: Chain,
-) -> Bool {
-  opaque
-
-  every other, mode in @modes {
-    if fits(mode, size, time) {
-      any step in chain.steps {
-        @stats_of(peer, size, step.mode).success_ppm >= @stats_of(peer, size, other).success_ppm
-      }
-    }
-  }
-}
-
-// Whether the chain has a mode that's as slow as any that fits this time, and one that's as
-// reliable as any that fits beside it.
-spec fn Ladder.has_slowest_then_most_reliable(
-  self,
-  peer: Peer,
-  size: Size,
-  time: Duration,
-  chain: Chain,
-) -> Bool {
-  opaque
-
-  any step in chain.steps {
-    @has_most_reliable(
-      peer,
-      size,
-      chains.time_beside(chain, step.mode, step.attempt_time, time),
-      chain,
-    )
-      and every mode in @modes {
-        if fits(mode, size, time) { @modes[step.mode].bits_per_second <= mode.bits_per_second }
-      }
-  }
-}
-
-// Whether no mode that's slower than all of the chain's would fit in the time left over.
-spec fn Ladder.has_last_resort(self, size: Size, allowance: Duration, chain: Chain) -> Bool {
-  opaque
-
-  every mode in @modes {
-    if fits(mode, size, allowance - chain.worst_case) {
-      any step in chain.steps { @modes[step.mode].bits_per_second <= mode.bits_per_second }
-    }
-  }
-}
-
-// Whether the second step is the best of the other modes that fit after the first, if any do.
-spec fn Ladder.has_best_behind_trial(
-  self,
-  peer: Peer,
-  size: Size,
-  allowance: Duration,
-  chain: Chain,
-) -> Bool {
-  opaque
-
-  chain.steps.size > 0 and every other, mode in @modes {
-    if other != chain.steps[0].mode and fits(mode, size, allowance - chain.steps[0].attempt_time) {
-      chain.steps.size > 1 and @is_as_good(peer, size, chain.steps[1].mode, other)
-    }
-  }
 }
