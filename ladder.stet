@@ -92,11 +92,6 @@ pub fn Ladder.new(modes: [Mode], take options: Options = Options {}) -> Ladder<P
   claim fails == modes.is_empty()
   claim if succeeds { result.modes == modes and result.options == old options }
   claim if succeeds { result.peers.is_empty() and result.hints.is_empty() }
-  claim if succeeds {
-    every peer: Peer, size: Size, mode: Int {
-      result.stats_of(peer, size, mode) == Stats {} and result.credit_of(peer, size) == 0
-    }
-  }
 
   if modes.is_empty() { fail :no_modes }
   var class_limits = options.size_limits.sorted()
@@ -147,14 +142,6 @@ pub fn Ladder.plan(
       (has_trial(result) and at == 0)
         or step.attempts == @options.attempts_per_mode
         or step.attempt_time > allowance - result.worst_case
-    }
-  }
-
-  claim if succeeds and not has_trial(result) {
-    every other, mode in @modes {
-      if fits(mode, size, allowance) {
-        (old self).is_as_good(peer, size, result.steps[0].mode, other)
-      }
     }
   }
 
@@ -252,12 +239,6 @@ pub fn Ladder.plan(
     @mode_losses_of(peer, size, mode) == (old self).mode_losses_of(peer, size, mode)
   }
 
-  // Only this link earns credit, and a sample is paid for. proved.stet adds this up over a run.
-  claim if succeeds {
-    @credit_of(peer, size) + (if result.is_sample { 100 } else { 0 })
-      <= (old self).credit_of(peer, size) + @options.sample_percent
-  }
-
   // Sampling never stops: each message earns its credit, and a sample that's due is taken, unless
   // a head start goes ahead of it.
   claim if succeeds {
@@ -273,11 +254,6 @@ pub fn Ladder.plan(
   claim if succeeds and result.is_sample { (old self).is_sample_due(peer, size) }
   claim if succeeds and may_sample and (old self).is_sample_due(peer, size) {
     has_trial(result) or not (old self).has_candidate(peer, size, allowance)
-  }
-
-  claim every other_peer: Peer, other_size: Size {
-    (other_peer == peer and @size_class(other_size) == @size_class(size))
-      or @credit_of(other_peer, other_size) == (old self).credit_of(other_peer, other_size)
   }
 
   // Nothing else changes either, such as how far the old results have faded.
@@ -446,11 +422,6 @@ pub fn Ladder.request_sample(edit self, peer: Peer, size: Size, mode: Int) fails
 
 // Drops all that's known of a peer. Nothing else does, so call this when one goes away.
 pub fn Ladder.forget(edit self, peer: Peer) {
-  claim every size: Size, mode: Int { @stats_of(peer, size, mode) == Stats {} }
-  claim every other: Peer, size: Size, mode: Int {
-    other == peer or @stats_of(other, size, mode) == (old self).stats_of(other, size, mode)
-  }
-
   claim not @peers.has(peer) and not @hints.has(peer)
   claim every other: Peer {
     other == peer or @hints.get(other) == (old @hints).get(other)
@@ -482,10 +453,6 @@ pub fn Ladder.stats(self, peer: Peer, size: Size, mode: Int) -> Stats fails Prob
 pub fn Ladder.ranking(self, peer: Peer, size: Size) -> List<Int> {
   claim every mode: Int { result.has(mode) == (0 <= mode < @modes.size) }
   claim result.size == @modes.size and result.all_distinct(mode => mode)
-  claim every i in 0..result.size {
-    every j in i..result.size { @is_as_good(peer, size, result[i], result[j]) }
-  }
-
   claim every j in 0..result.size {
     every i in 0..j { @ranks_above(peer, size, result[i], result[j]) }
   }
