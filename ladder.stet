@@ -112,156 +112,30 @@ pub fn Ladder.plan(
   may_sample: Bool = true,
 ) -> Chain fails Problem {
   claim fails == not any mode in @modes { fits(mode, size, allowance) }
-  claim if succeeds { not result.steps.is_empty() } else { identical(self, old self) }
+  claim if fails { identical(self, old self) }
 
-  // Each step has all the time that its mode needs, and together they fit the allowance.
+  // claims/chains.stet
+  claim if succeeds { @ends_in_time(size, allowance, result) }
+  claim if succeeds { @has_right_attempts(allowance, result) }
+  claim if succeeds { (old self).puts_best_first(peer, size, allowance, result) }
+  claim if succeeds { (old self).has_fallbacks(peer, size, allowance, result) }
+
+  // claims/samples.stet
   claim if succeeds {
-    every step in result.steps {
-      0 <= step.mode < @modes.size and fits(@modes[step.mode], size, step.attempt_time)
-    }
+    (old self).samples_when_due(peer, size, allowance, may_sample, result)
   }
 
+  claim if succeeds { (old self).samples_right_mode(peer, size, allowance, result) }
+  claim if succeeds { @has_counted_message(old self, peer, size, result) }
+
+  // claims/head_starts.stet
   claim if succeeds {
-    result.steps.sum(step => step.attempts * step.attempt_time.micros()) <= allowance.micros()
+    (old self).gives_right_head_start(peer, size, allowance, may_sample, result)
   }
 
-  // No step asks for more time than its mode needs.
-  claim if succeeds {
-    every step in result.steps { @modes[step.mode].attempt_time(size) == step.attempt_time }
-  }
-
-  claim if succeeds {
-    result.steps.size <= 4
-      and result.steps.all_distinct(step => step.mode)
-      and every step in result.steps { step.attempts <= @options.attempts_per_mode }
-  }
-
-  // Apart from a trial, a mode only goes short of attempts if there's no time left for another.
-  claim if succeeds {
-    every at, step in result.steps {
-      (has_trial(result) and at == 0)
-        or step.attempts == @options.attempts_per_mode
-        or step.attempt_time > allowance - result.worst_case
-    }
-  }
-
-  // A sample or a head start is never in the best mode, and every other chain starts in it.
-  claim if succeeds {
-    has_trial(result) != (old self).is_best(peer, size, allowance, result.steps[0].mode)
-  }
-
-  claim if succeeds and result.is_sample {
-    may_sample and result.steps[0].attempts == 1 and every other in 0..@modes.size {
-      (old self).could_beat(peer, size, result.steps[0].mode, other)
-    }
-  }
-
-  claim if succeeds and result.is_sample {
-    (old self).has_waited(peer, size, result.steps[0].mode)
-      or not (old self).wait_applies(peer, size, allowance, result.steps[0].mode)
-  }
-
-  claim if succeeds {
-    result.is_head_start
-      == (may_sample
-        and not (old self).is_in_trouble(peer, size)
-        and (old self).any_qualifies(peer, size, allowance))
-  }
-
-  claim if succeeds and result.is_head_start {
-    result.steps[0].attempts == 1
-      and (old self).is_head_start(peer, size, allowance, result.steps[0].mode)
-  }
-
-  // A head start never costs a message its attempt in the best mode, and is never a blind guess.
-  claim if succeeds and result.is_head_start {
-    result.steps.size > 1 and (old self).is_best(peer, size, allowance, result.steps[1].mode)
-  }
-
-  claim if succeeds and result.is_head_start {
-    (old self).is_vouched_for(peer, result.steps[0].mode)
-  }
-
-  // A requested mode is sampled at its first chance, and only that uses the request up.
-  claim if succeeds and result.is_sample and (old self).request_of(peer, size) is some(mode) {
-    result.steps[0].mode == mode or not (old self).is_candidate(peer, size, allowance, mode)
-  }
-
-  claim if succeeds {
-    before = (old self).request_of(peer, size)
-    @request_of(peer, size)
-      == if result.is_sample and result.steps[0].mode == before { none } else { before }
-  }
-
-  // No mode loses its turn except to a request, which can't then take another.
-  claim if succeeds and result.is_sample {
-    (old self).is_in_turn(peer, size, allowance, result.steps[0].mode)
-      or ((old self).request_of(peer, size) == result.steps[0].mode
-        and @request_of(peer, size) is none)
-  }
-
-  // Any sample starts its own mode's wait. The others keep their places in line.
-  claim if succeeds {
-    every mode: Int {
-      @last_sample_of(peer, size, mode)
-        == if result.is_sample and result.steps[0].mode == mode {
-          @messages_of(peer, size)
-        } else {
-          (old self).last_sample_of(peer, size, mode)
-        }
-    }
-  }
-
-  claim if succeeds and not (old self).is_in_trouble(peer, size) {
-    (old self).has_most_reliable(peer, size, chains.spare_time(result, allowance), result)
-  }
-
-  claim if succeeds and (old self).is_in_trouble(peer, size) {
-    (old self).has_slowest_then_most_reliable(
-      peer,
-      size,
-      chains.spare_time(result, allowance),
-      result,
-    )
-  }
-
-  claim if succeeds { (old self).has_last_resort(size, allowance, result) }
-  claim if succeeds and has_trial(result) {
-    (old self).has_best_behind_trial(peer, size, allowance, result)
-  }
-
-  claim every any_peer: Peer, any_size: Size, mode: Int {
-    @stats_of(any_peer, any_size, mode) == (old self).stats_of(any_peer, any_size, mode)
-  }
-
-  claim @losses_of(peer, size) == (old self).losses_of(peer, size)
-  claim every mode: Int {
-    @mode_losses_of(peer, size, mode) == (old self).mode_losses_of(peer, size, mode)
-  }
-
-  // Sampling never stops: each message earns its credit, and a sample that's due is taken, unless
-  // a head start goes ahead of it.
-  claim if succeeds {
-    cost = if result.is_sample { 100 } else { 0 }
-    @credit_of(peer, size)
-      == min((old self).credit_of(peer, size) + @options.sample_percent - cost, 99)
-  }
-
-  claim if succeeds {
-    @messages_of(peer, size) == (old self).messages_of(peer, size) + 1
-  }
-
-  claim if succeeds and result.is_sample { (old self).is_sample_due(peer, size) }
-  claim if succeeds and may_sample and (old self).is_sample_due(peer, size) {
-    has_trial(result) or not (old self).has_candidate(peer, size, allowance)
-  }
-
-  // Nothing else changes either, such as how far the old results have faded.
-  claim identical(@hints, old @hints)
-  claim @keeps_other_links(old self, peer, size)
-  claim if (old self).link(peer, size) is some(before) {
-    @link(peer, size) is some(after) and after.history == before.history
-  }
+  // claims/links.stet
+  claim @keeps_results(old self, peer, size)
+  claim @keeps_other_links(old self, peer, size) and identical(@hints, old @hints)
 
   rungs = @rungs(peer, size)
   if not rungs.any(rung => rung.fits(allowance)) { fail :no_mode_fits }

@@ -2,6 +2,27 @@
 
 part of ladder
 
+// A message gets a head start exactly when it and its link allow one, and a mode qualifies. That
+// never costs it its attempt in the best mode, and is never a blind guess.
+spec fn Ladder.gives_right_head_start(
+  self,
+  peer: Peer,
+  size: Size,
+  allowance: Duration,
+  may_sample: Bool,
+  chain: Chain,
+) -> Bool {
+  is_allowed = may_sample and not @is_in_trouble(peer, size)
+  chain.is_head_start == (is_allowed and @any_qualifies(peer, size, allowance))
+    and if chain.is_head_start {
+      chain.steps.size > 1
+        and chain.steps[0].attempts == 1
+        and @is_head_start(peer, size, allowance, chain.steps[0].mode)
+        and @is_best(peer, size, allowance, chain.steps[1].mode)
+        and @is_vouched_for(peer, chain.steps[0].mode)
+    }
+}
+
 // Whether a mode qualifies, and no other that does is preferred to it.
 spec fn Ladder.is_head_start(self, peer: Peer, size: Size, allowance: Duration, mode: Int) -> Bool {
   opaque

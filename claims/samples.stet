@@ -2,6 +2,71 @@
 
 part of ladder
 
+// A message is only a sample if it may be and one is due. Sampling never stops: a sample that's due
+// is taken if there's a candidate, unless a head start goes ahead of it.
+spec fn Ladder.samples_when_due(
+  self,
+  peer: Peer,
+  size: Size,
+  allowance: Duration,
+  may_sample: Bool,
+  chain: Chain,
+) -> Bool {
+  if may_sample and @is_sample_due(peer, size) {
+    has_trial(chain) or not @has_candidate(peer, size, allowance)
+  } else {
+    not chain.is_sample
+  }
+}
+
+// A sample is one attempt in a mode that could beat every mode and needn't wait. It's the requested
+// mode whenever that's a candidate, and no mode loses its turn except to a request.
+spec fn Ladder.samples_right_mode(
+  self,
+  peer: Peer,
+  size: Size,
+  allowance: Duration,
+  chain: Chain,
+) -> Bool {
+  if not chain.is_sample { return true }
+  mode = chain.steps[0].mode
+  request = @request_of(peer, size)
+  chain.steps[0].attempts == 1
+    and (every other in 0..@modes.size { @could_beat(peer, size, mode, other) })
+    and (@has_waited(peer, size, mode) or not @wait_applies(peer, size, allowance, mode))
+    and (mode == request or @is_in_turn(peer, size, allowance, mode))
+    and if request is some(wanted) and @is_candidate(peer, size, allowance, wanted) {
+      mode == wanted
+    }
+}
+
+// Each message counts and earns its credit. A sample is paid for, uses up a request for its mode,
+// and starts that mode's wait, while the others keep their places in line. proved.stet adds this up
+// over a run.
+spec fn Ladder.has_counted_message(
+  self,
+  before: Ladder<Peer>,
+  peer: Peer,
+  size: Size,
+  chain: Chain,
+) -> Bool {
+  sampled: Int? = if chain.is_sample { chain.steps[0].mode } else { none }
+  cost = if chain.is_sample { 100 } else { 0 }
+  request = before.request_of(peer, size)
+  @messages_of(peer, size) == before.messages_of(peer, size) + 1
+    and @credit_of(peer, size)
+      == min(before.credit_of(peer, size) + @options.sample_percent - cost, 99)
+    and @request_of(peer, size) == (if sampled == request { none } else { request })
+    and every mode: Int {
+      @last_sample_of(peer, size, mode)
+        == if sampled == mode {
+          @messages_of(peer, size)
+        } else {
+          before.last_sample_of(peer, size, mode)
+        }
+    }
+}
+
 // The sampler that a link has, or would be given.
 spec fn Ladder.sampler_of(self, peer: Peer, size: Size) -> Sampler {
   if @link(peer, size) is some(link) {
