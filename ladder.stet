@@ -177,58 +177,15 @@ pub fn Ladder.report(edit self, peer: Peer, size: Size, mode: Int, outcome: Outc
   claim fails == not (0 <= mode < @modes.size)
   claim if fails { fails :unknown_mode(named) and named == mode }
   claim if fails { identical(self, old self) }
-  claim if succeeds {
-    is_counted((old self).stats_of(peer, size, mode), outcome, @stats_of(peer, size, mode))
-  }
 
-  claim every other_peer: Peer, other_size: Size, other_mode: Int {
-    (other_peer == peer and @size_class(other_size) == @size_class(size) and other_mode == mode)
-      or @stats_of(other_peer, other_size, other_mode)
-        == (old self).stats_of(other_peer, other_size, other_mode)
-  }
+  // claims/rates.stet
+  claim if succeeds { @has_counted_attempt(old self, peer, size, mode, outcome) }
+  claim if succeeds { @has_updated_rate(old self, peer, size, mode, outcome) }
+  claim if succeeds { @has_updated_losses(old self, peer, size, mode, outcome) }
 
-  claim every any_peer: Peer, any_size: Size {
-    @credit_of(any_peer, any_size) == (old self).credit_of(any_peer, any_size)
-  }
-
-  // All of this link's evidence fades as the memory says, and the rate is the mean of what's left.
-  claim if succeeds {
-    every other in 0..@modes.size {
-      before = (old self).weight_of(peer, size, other)
-      is_faded(before, @options.memory, other == mode, @weight_of(peer, size, other))
-    }
-  }
-
-  claim if succeeds {
-    before = (old self).rate_of(peer, size, mode)
-    is_mean(before, outcome, @weight_of(peer, size, mode), @rate_of(peer, size, mode))
-  }
-
-  claim every other: Int {
-    other == mode or @rate_of(peer, size, other) == (old self).rate_of(peer, size, other)
-  }
-
-  // These say when a link is in trouble, and when a mode is failing.
-  claim if succeeds {
-    @losses_of(peer, size) == losses_after((old self).losses_of(peer, size), outcome)
-  }
-
-  claim if succeeds {
-    every other in 0..@modes.size {
-      before = (old self).mode_losses_of(peer, size, other)
-      @mode_losses_of(peer, size, other)
-        == if other == mode { losses_after(before, outcome) } else { before }
-    }
-  }
-
-  // Other links' results don't fade, and this link's modes keep their turns to be sampled.
-  claim @keeps_other_links(old self, peer, size)
-  claim if (old self).link(peer, size) is some(before) {
-    @link(peer, size) is some(after) and identical(after.sampler, before.sampler)
-  }
-
-  claim identical(@hints, old @hints)
-  claim @request_of(peer, size) == (old self).request_of(peer, size)
+  // claims/links.stet
+  claim @keeps_sampler(old self, peer, size)
+  claim @keeps_other_links(old self, peer, size) and identical(@hints, old @hints)
 
   if not (0 <= mode < @modes.size) { fail :unknown_mode(mode) }
   edit link = @use_link(peer, size)
@@ -262,32 +219,11 @@ pub fn Ladder.request_sample(edit self, peer: Peer, size: Size, mode: Int) fails
   claim if fails { fails :unknown_mode(named) and named == mode }
   claim if fails { identical(self, old self) }
   claim if succeeds { @request_of(peer, size) == mode }
+
+  // claims/links.stet
+  claim if succeeds { @has_used_link(old self, peer, size) }
+  claim @keeps_results(old self, peer, size) and @keeps_turns(old self, peer, size)
   claim @keeps_other_links(old self, peer, size) and identical(@hints, old @hints)
-
-  // A request counts no attempt, and can't hide a failing mode or end trouble.
-  claim every any_peer: Peer, any_size: Size, any_mode: Int {
-    @stats_of(any_peer, any_size, any_mode) == (old self).stats_of(any_peer, any_size, any_mode)
-  }
-
-  claim if (old self).link(peer, size) is some(before) {
-    @link(peer, size) is some(after) and after.history == before.history
-  }
-
-  // It brings no sample forward, and changes no mode's place in line or wait.
-  claim every any_peer: Peer, any_size: Size {
-    @credit_of(any_peer, any_size) == (old self).credit_of(any_peer, any_size)
-  }
-
-  claim @messages_of(peer, size) == (old self).messages_of(peer, size)
-  claim every other: Int {
-    @last_sample_of(peer, size, other) == (old self).last_sample_of(peer, size, other)
-  }
-
-  // It's a new link's first use.
-  claim @sampler_of(peer, size).link_number == (old self).sampler_of(peer, size).link_number
-  claim if succeeds {
-    @links_made == old @links_made + if (old self).link(peer, size) is none { 1 } else { 0 }
-  }
 
   if not (0 <= mode < @modes.size) { fail :unknown_mode(mode) }
   edit link = @use_link(peer, size)

@@ -1,4 +1,4 @@
-// What the ladder's calls claim of samples, and of requests for them.
+// What `plan` claims of samples, and of requests for them.
 
 part of ladder
 
