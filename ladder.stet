@@ -7,11 +7,11 @@ pub module
 // So what a ladder calls asks for such facts by `proved require` (test/generic_guards.sh).
 must only panic explicitly
 
+part core/head_starts
 part claims/chains, claims/head_starts, claims/links, claims/ranking, claims/rates, claims/samples
-part proofs/rungs
+part proofs/head_starts, proofs/rungs
 
 import ./core/chains { has_trial }
-import ./core/head_starts { Prospect }
 import ./core/history { History, is_counted, is_faded, is_mean, losses_after, perfect }
 import ./core/modes { attempt_picoseconds, fits }
 import ./core/ranking { Rung, best_that_fits, is_ranked, rank }
@@ -140,15 +140,9 @@ pub fn Ladder.plan(
   rungs = @rungs(peer, size)
   if not rungs.any(rung => rung.fits(allowance)) { fail :no_mode_fits }
 
-  offered = if may_sample and (@options.borrowing or @hints.has(peer)) {
-    @head_start(peer, size, rungs, allowance)
-  } else {
-    none
-  }
-
+  head_start = @head_start(peer, size, rungs, allowance, may_sample)
   edit link = @use_link(peer, size)
   is_in_trouble = link.history.is_in_trouble()
-  head_start = if is_in_trouble { none } else { offered }
 
   // These steps tie the sampler to the ladder's claims, which otherwise take a very long search.
   prove identical(link.sampler, (old self).sampler_of(peer, size))
@@ -159,7 +153,6 @@ pub fn Ladder.plan(
   spec credit = link.sampler.credit
   prove @credit_of(peer, size) == credit
   proof first_rung_is_best(old self, peer, size, rungs, allowance)
-  proof head_start_needs_a_source(old self, peer, size, allowance)
   proof candidate_has_a_rung(old self, peer, size, rungs, allowance)
   proof if sample is some(rung) { sample_could_win(old self, peer, size, rungs, rung) }
   proof if sample is some(rung) {
@@ -283,105 +276,6 @@ fn Ladder.rungs(self, peer: Peer, size: Size) -> List<Rung> {
 
   link = @link(peer, size) else return rank(@modes, History.new(@modes.size), size)
   rank(@modes, link.history, size)
-}
-
-// Returns the mode that gets a head start, if the message and its link allow one.
-fn Ladder.head_start(self, peer: Peer, size: Size, rungs: [Rung], allowance: Duration) -> Rung? {
-  proved require @is_ranking(peer, size, rungs)
-
-  claim (result is not none) == @any_qualifies(peer, size, allowance)
-  claim if result is some(rung) {
-    rungs.has(rung)
-      and @is_head_start(peer, size, allowance, rung.mode)
-      and @is_vouched_for(peer, rung.mode)
-  }
-
-  claim if result is some(rung) { chains.leaves_room_for_best(rung, rungs, allowance) }
-
-  prospects = @prospects(peer, size, rungs)
-  proof prospects_match_modes(self, peer, size, rungs, prospects, allowance)
-  chosen = head_starts.choose(prospects, allowance)
-
-  // These steps restate the choice among prospects as one among modes.
-  prove if chosen is some(rung) { @qualifies(peer, size, allowance, rung.mode) }
-  prove if chosen is some(rung) {
-    every other in prospects {
-      if @qualifies(peer, size, allowance, other.rung.mode) {
-        not @is_preferred(peer, size, other.rung.mode, rung.mode)
-      }
-    }
-  }
-
-  prove if chosen is some(rung) {
-    every other in 0..@modes.size {
-      if @qualifies(peer, size, allowance, other) {
-        not @is_preferred(peer, size, other, rung.mode)
-      }
-    }
-  }
-
-  chosen
-}
-
-// Gives each rung its expected rate.
-fn Ladder.prospects(self, peer: Peer, size: Size, rungs: [Rung]) -> List<Prospect> {
-  proved require @is_ranking(peer, size, rungs)
-
-  claim @has_prospects(peer, size, rungs, result)
-
-  class = @size_class(size)
-  lenders: read Map<Size, Link>? = if @options.borrowing { @peers.get(peer) } else { none }
-  hint = @hints.get(peer)
-  rungs.map(rung => {
-    expected_ppm = if rung.is_tried() {
-      rung.stats.success_ppm
-    } else if lenders is some(links) and borrowed_rate(links, class, rung.mode) is some(rate) {
-      rate
-    } else if hint is some(speed) and rung.bits_per_second <= speed {
-      perfect
-    } else {
-      0
-    }
-
-    Prospect { rung, expected_ppm }
-  })
-}
-
-// Returns a mode's rate in the nearest size class that has tried it, or the larger of two as near.
-fn borrowed_rate(links: Map<Size, Link>, class: Size, mode: Int) -> PartsPerMillion? {
-  proved require every _, link in links { 0 <= mode < link.history.mode_count() }
-
-  claim (result is not none) == any _, link in links { link.has_tried(mode) }
-  claim if result is some(rate) {
-    any lender, link in links {
-      link.lends(mode, rate) and every other, rival in links {
-        if rival.has_tried(mode) { is_as_near(lender, other, class) }
-      }
-    }
-  }
-
-  var nearest: (Size, PartsPerMillion)? = none
-  for lender, link in links {
-    invariant if nearest is some((found, rate)) {
-      links.get(found) is some(source) and source.lends(mode, rate)
-    }
-
-    invariant every other, rival in links {
-      if not _rest.has(other) and rival.has_tried(mode) {
-        nearest is some((found, _)) and is_as_near(found, other, class)
-      }
-    }
-
-    if nearest is some((rival, _)) and not is_nearer(lender, rival, class) { continue }
-    stats = link.history.stats(mode)
-    if stats.attempts > 0 { nearest = (lender, stats.success_ppm) }
-  }
-
-  nearest?.1
-}
-
-fn is_nearer(lender: Size, rival: Size, class: Size) -> Bool {
-  ((lender - class).abs(), -lender) < ((rival - class).abs(), -rival)
 }
 
 // Returns a link, after making it if this is its first use.

@@ -2,8 +2,8 @@
 
 part of ladder
 
-// A message gets a head start exactly when it and its link allow one, and a mode qualifies. That
-// never costs it its attempt in the best mode, and is never a blind guess.
+// A head start is given exactly when it should be, and in the right mode. It never costs a message
+// its attempt in the best mode, and is never a blind guess.
 spec fn Ladder.gives_right_head_start(
   self,
   peer: Peer,
@@ -12,19 +12,35 @@ spec fn Ladder.gives_right_head_start(
   may_sample: Bool,
   chain: Chain,
 ) -> Bool {
-  is_allowed = may_sample and not @is_in_trouble(peer, size)
-  chain.is_head_start == (is_allowed and @any_qualifies(peer, size, allowance))
+  chain.is_head_start == @gets_head_start(peer, size, allowance, may_sample)
     and if chain.is_head_start {
       chain.steps.size > 1
         and chain.steps[0].attempts == 1
-        and @is_head_start(peer, size, allowance, chain.steps[0].mode)
+        and @wins_head_start(peer, size, allowance, chain.steps[0].mode)
         and @is_best(peer, size, allowance, chain.steps[1].mode)
         and @is_vouched_for(peer, chain.steps[0].mode)
     }
 }
 
+// Whether the message and its link allow a head start, and a mode qualifies.
+spec fn Ladder.gets_head_start(
+  self,
+  peer: Peer,
+  size: Size,
+  allowance: Duration,
+  may_sample: Bool,
+) -> Bool {
+  may_sample and not @is_in_trouble(peer, size) and @any_qualifies(peer, size, allowance)
+}
+
 // Whether a mode qualifies, and no other that does is preferred to it.
-spec fn Ladder.is_head_start(self, peer: Peer, size: Size, allowance: Duration, mode: Int) -> Bool {
+spec fn Ladder.wins_head_start(
+  self,
+  peer: Peer,
+  size: Size,
+  allowance: Duration,
+  mode: Int,
+) -> Bool {
   opaque
 
   @qualifies(peer, size, allowance, mode) and every other in 0..@modes.size {

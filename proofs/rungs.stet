@@ -166,68 +166,3 @@ proof fn line_holds_for_modes<Peer: Key + Copy + Owned>(
 
   candidate_holds_for_rungs(ladder, peer, size, rungs, allowance)
 }
-
-// This is why `plan` needn't look for a head start without a hint or borrowing.
-proof fn head_start_needs_a_source<Peer: Key + Copy + Owned>(
-  ladder: Ladder<Peer>,
-  peer: Peer,
-  size: Size,
-  allowance: Duration,
-) {
-  claim if ladder.any_qualifies(peer, size, allowance) {
-    ladder.options.borrowing or ladder.hints.has(peer)
-  }
-}
-
-// Whether these are the rungs, in order, each with its expected rate.
-spec fn Ladder.has_prospects(
-  self,
-  peer: Peer,
-  size: Size,
-  rungs: [Rung],
-  prospects: [Prospect],
-) -> Bool {
-  prospects.size == rungs.size and every at, prospect in prospects {
-    prospect.rung == rungs[at]
-      and prospect.expected_ppm == @expected_rate(peer, size, rungs[at].mode)
-  }
-}
-
-proof fn prospects_match_modes<Peer: Key + Copy + Owned>(
-  ladder: Ladder<Peer>,
-  peer: Peer,
-  size: Size,
-  rungs: [Rung],
-  prospects: [Prospect],
-  allowance: Duration,
-) {
-  spec first = head_starts.best_prospect(prospects, allowance)
-
-  require ladder.is_ranking(peer, size, rungs), ladder.has_prospects(peer, size, rungs, prospects)
-
-  claim first?.rung == best_that_fits(rungs, allowance)
-  claim every mode in 0..ladder.modes.size {
-    if ladder.qualifies(peer, size, allowance, mode) {
-      any prospect in prospects { prospect.rung.mode == mode }
-    }
-  }
-
-  claim every a in prospects {
-    every b in prospects {
-      a.goes_before(b) == ladder.is_preferred(peer, size, a.rung.mode, b.rung.mode)
-    }
-  }
-
-  claim every prospect in prospects {
-    ladder.qualifies(peer, size, allowance, prospect.rung.mode)
-      == (first is some(best) and prospect.qualifies(best, allowance))
-  }
-
-  claim every prospect in prospects {
-    if not prospect.rung.is_tried() and prospect.expected_ppm > 0 {
-      ladder.is_vouched_for(peer, prospect.rung.mode)
-    }
-  }
-
-  first_rung_is_best(ladder, peer, size, rungs, allowance)
-}
