@@ -11,7 +11,7 @@ part core/head_starts
 part claims/chains, claims/head_starts, claims/links, claims/ranking, claims/rates, claims/samples
 part proofs/head_starts, proofs/rungs
 
-import ./core/chains { has_trial }
+import ./core/chains { Trial, has_trial }
 import ./core/history { History, is_counted, is_faded, is_mean, losses_after, perfect }
 import ./core/modes { attempt_picoseconds, fits }
 import ./core/ranking { Rung, best_that_fits, is_ranked, rank }
@@ -159,8 +159,9 @@ pub fn Ladder.plan(
     line_holds_for_modes(old self, peer, size, rungs, allowance, rung)
   }
 
-  chain =
-    chains.build(rungs, sample, head_start, allowance, @options.attempts_per_mode, is_in_trouble)
+  trial = head_start.map(rung => Trial { rung, kind: :head_start })
+    else sample.map(rung => Trial { rung, kind: :sample })
+  chain = chains.build(rungs, trial, allowance, @options.attempts_per_mode, is_in_trouble)
   proof fallback_holds_for_modes(old self, peer, size, rungs, allowance, chain)
   chain
 }

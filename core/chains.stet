@@ -24,23 +24,22 @@ pub type Chain {
   claim @steps.all_distinct(step => step.mode)
   claim @worst_case.micros() == @steps.sum(step => step.attempts * step.attempt_time.micros())
 
-// A trial is a sample or a head start. The rest of a chain is the same behind either.
+// One attempt that goes ahead of the best mode. The rest of a chain is the same behind either kind.
+pub data Trial { rung: Rung, kind: TrialKind }
+pub type TrialKind = sample | head_start
+
 pub fn has_trial(chain: Chain) -> Bool { chain.is_sample or chain.is_head_start }
 
 // The rungs come best first. The chain is empty if none of them fits.
 pub fn build(
   rungs: [Rung],
-  sample: Rung?,
-  head_start: Rung?,
+  trial: Trial?,
   allowance: Duration,
   attempts_per_mode: Attempts,
   is_in_trouble: Bool,
 ) -> Chain {
   proved require rungs.all_distinct(rung => rung.mode)
-  proved require sample is none or head_start is none
-  proved require if (sample else head_start) is some(rung) {
-    rungs.has(rung) and rung.fits(allowance)
-  }
+  proved require if trial?.rung is some(rung) { rungs.has(rung) and rung.fits(allowance) }
 
   claim result.steps.is_empty() or result.worst_case <= allowance
   claim every step in result.steps {
@@ -61,21 +60,20 @@ pub fn build(
     has_best_behind_trial(result, rungs, allowance)
   }
 
-  claim result.is_sample == (sample is not none)
-  claim result.is_head_start == (head_start is not none)
-  claim if (sample else head_start) is some(rung) {
+  claim result.is_sample == (trial?.kind == :sample)
+  claim result.is_head_start == (trial?.kind == :head_start)
+  claim if trial?.rung is some(rung) {
     result.steps.first() is some(step) and is_step_of(step, rung) and step.attempts == 1
   } else if best_that_fits(rungs, allowance) is some(rung) {
     result.steps.first() is some(step) and is_step_of(step, rung)
   }
 
-  claim if head_start is some(rung) and leaves_room_for_best(rung, rungs, allowance) {
+  claim if trial?.rung is some(rung) and leaves_room_for_best(rung, rungs, allowance) {
     result.steps.size > 1 and best_that_fits(rungs, allowance)?.mode == result.steps[1].mode
   }
 
-  var chain = Chain { is_sample: sample is not none, is_head_start: head_start is not none }
-  trial = sample else head_start
-  if trial is some(rung) { chain.add(rung, 1, allowance) }
+  var chain = Chain { is_sample: trial?.kind == :sample, is_head_start: trial?.kind == :head_start }
+  if trial?.rung is some(rung) { chain.add(rung, 1, allowance) }
   unused: [Rung] = if trial is none {
     rungs
   } else {
@@ -87,17 +85,17 @@ pub fn build(
   spec lead = chain.steps.size
   spec spare = allowance - chain.worst_case - (best.attempt_time else 0s)
   rescue = if is_in_trouble {
-    slowest_after(trial, best, unused, allowance - chain.worst_case)
+    slowest_after(trial?.rung, best, unused, allowance - chain.worst_case)
   } else {
     none
   }
 
-  spec first = trial else best
+  spec first = trial?.rung else best
   spec slowest = rescue else if first.bits_per_second < best.bits_per_second { first } else { best }
   prove rungs.has(slowest) and if is_in_trouble { is_as_slow_as_any(slowest, rungs, spare) }
 
   chain.add_best_to_most_reliable(best, rescue, unused, attempts_per_mode, allowance)
-  prove if trial is some(rung) { chain.has_mode(rung.mode) }
+  prove if trial?.rung is some(rung) { chain.has_mode(rung.mode) }
   prove has_most_reliable(chain, rungs, spare - (rescue?.attempt_time else 0s))
   if rescue is some(rung) {
     chain.add(rung, attempts_per_mode, allowance)
@@ -108,7 +106,7 @@ pub fn build(
   }
 
   prove chain.steps.size > lead and is_step_of(chain.steps[lead], best)
-  prove if trial is some(rung) { is_step_of(chain.steps[0], rung) }
+  prove if trial?.rung is some(rung) { is_step_of(chain.steps[0], rung) }
   prove spare_time(chain, allowance) == spare
   prove chain.has_mode(slowest.mode)
   chain
