@@ -1,5 +1,7 @@
 // Builds a message's fallback chain from the ranked modes.
 
+part proofs/chains
+
 import ./ranking { Rung, best_that_fits, is_ranked }
 
 pub type Attempts = Int where it >= 1
@@ -42,13 +44,11 @@ pub fn build(
   proved require if trial?.rung is some(rung) { rungs.has(rung) and rung.fits(allowance) }
 
   claim result.steps.is_empty() or result.worst_case <= allowance
-  claim every step in result.steps {
-    any rung in rungs { is_step_of(step, rung) }
-  }
+  claim every step in result.steps { is_from(step, rungs) }
 
   claim result.steps.size <= 4
   claim every step in result.steps { step.attempts <= attempts_per_mode }
-  claim result.has_all_retries(attempts_per_mode, allowance)
+  claim result.has_all_retries(attempts_per_mode, allowance - result.worst_case)
   claim has_last_resort(result, rungs, allowance)
   claim if is_in_trouble and not result.steps.is_empty() {
     has_slowest_then_most_reliable(result, rungs, spare_time(result, allowance))
@@ -72,194 +72,224 @@ pub fn build(
     result.steps.size > 1 and best_that_fits(rungs, allowance)?.mode == result.steps[1].mode
   }
 
-  var chain = Chain { is_sample: trial?.kind == :sample, is_head_start: trial?.kind == :head_start }
-  if trial?.rung is some(rung) { chain.add(rung, 1, allowance) }
-  unused: [Rung] = if trial is none {
-    rungs
-  } else {
-    rungs.filter(rung => not chain.has_mode(rung.mode))
+  var draft = Draft.new(rungs, trial, allowance, attempts_per_mode)
+  spec start = draft
+  proof highest_ranked_is_best(start, trial)
+  best = draft.highest_ranked() else return draft.chain
+
+  // One attempt in a fallback is worth more than another in the mode that has just failed. So time
+  // is set aside for these, in this order, before any mode gets a retry.
+  draft.set_aside(best)
+  spec with_best = draft
+  if is_in_trouble and draft.slowest() is some(last_resort) and is_slower(last_resort, trial) {
+    draft.set_aside(last_resort)
   }
 
-  best = best_that_fits(unused, allowance - chain.worst_case) else return chain
+  spec with_last_resort = draft
+  most_reliable = draft.most_reliable(best)
+  draft.set_aside(most_reliable)
 
-  spec lead = chain.steps.size
-  spec spare = allowance - chain.worst_case - (best.attempt_time else 0s)
-  rescue = if is_in_trouble {
-    slowest_after(trial?.rung, best, unused, allowance - chain.worst_case)
-  } else {
-    none
+  // The steps come behind any trial. That takes the runner-up's place, so there are four at most.
+  draft.add(best)
+  if trial is none and draft.highest_ranked() is some(runner_up) { draft.add(runner_up) }
+  draft.add(most_reliable)
+  spec before_last = draft
+  if draft.slowest() is some(last_resort) { draft.add(last_resort) }
+
+  prove before_last.follows(with_best)
+  prove before_last.chain.has_mode(most_reliable.mode) and before_last.chain.has_mode(best.mode)
+  prove draft.follows(with_best)
+  prove every mode: Int { not draft.is_promised(mode) }
+  proof nothing_is_set_aside(draft)
+  spec lead = start.chain.steps.size
+  prove draft.chain.steps.size > lead and is_step_of(draft.chain.steps[lead], best)
+  prove if trial?.rung is some(rung) {
+    is_step_of(draft.chain.steps[0], rung) and draft.chain.steps[0].attempts == 1
   }
 
-  spec first = trial?.rung else best
-  spec slowest = rescue else if first.bits_per_second < best.bits_per_second { first } else { best }
-  prove rungs.has(slowest) and if is_in_trouble { is_as_slow_as_any(slowest, rungs, spare) }
-
-  chain.add_best_to_most_reliable(best, rescue, unused, attempts_per_mode, allowance)
-  prove if trial?.rung is some(rung) { chain.has_mode(rung.mode) }
-  prove has_most_reliable(chain, rungs, spare - (rescue?.attempt_time else 0s))
-  if rescue is some(rung) {
-    chain.add(rung, attempts_per_mode, allowance)
-    prove chain.has_all_retries(attempts_per_mode, allowance)
-    prove chain.has_mode(rung.mode) and chain.worst_case >= allowance - spare
+  prove spare_time(draft.chain, allowance) == with_best.time_left
+  prove has_most_reliable(draft.chain, rungs, with_last_resort.time_left)
+  spec slowest = if with_best.slowest() is some(rung) and is_slower(rung, trial) {
+    rung
   } else {
-    chain.add_last_resort(rungs, attempts_per_mode, allowance)
+    trial?.rung else best
   }
 
-  prove chain.steps.size > lead and is_step_of(chain.steps[lead], best)
-  prove if trial?.rung is some(rung) { is_step_of(chain.steps[0], rung) }
-  prove spare_time(chain, allowance) == spare
-  prove chain.has_mode(slowest.mode)
-  chain
+  prove if is_in_trouble { rungs.has(slowest) and draft.chain.has_mode(slowest.mode) }
+  prove if is_in_trouble { is_as_slow_as_any(slowest, rungs, with_best.time_left) }
+  prove if is_in_trouble {
+    time_beside(draft.chain, slowest.mode, slowest.attempt_time, with_best.time_left)
+      == with_last_resort.time_left
+  }
+
+  draft.chain
 }
 
-// Adds the best of the unused modes, the runner-up and the most reliable mode. A rescue is the last
-// resort of a link in trouble. Unless it's one of these steps, they leave time for one attempt in
-// it.
-fn Chain.add_best_to_most_reliable(
-  edit self,
-  best: Rung,
-  rescue: Rung?,
-  unused: [Rung],
-  most: Attempts,
+// Whether a mode is slower than the trial's, if there is one.
+fn is_slower(rung: Rung, trial: Trial?) -> Bool {
+  trial?.rung is not some(first) or rung.bits_per_second < first.bits_per_second
+}
+
+// A chain that's being built. Each part of the allowance is in a step, set aside or left.
+type Draft {
+  rungs: [Rung],
   allowance: Duration,
-) {
-  proved require unused.all_distinct(rung => rung.mode), unused.has(best)
-  proved require every rung in unused { not @has_mode(rung.mode) }
-  proved require @has_room(best, allowance), @steps.size == if has_trial(self) { 1 } else { 0 }
-  proved require if rescue is some(rung) {
-    unused.has(rung) and fits_after(best, rung, allowance - @worst_case)
+  attempts_per_mode: Attempts,
+  chain: Chain,
+  // The time that's set aside: one attempt in each mode that's still to get its step.
+  promised: List<Step> = [],
+  time_left: Duration,
+}
+  claim @chain.worst_case.micros()
+      + @promised.sum(step => step.attempt_time.micros())
+      + @time_left.micros()
+    == @allowance.micros()
+  claim @time_left >= 0s or (@chain.steps.is_empty() and @promised.is_empty())
+  claim @chain.steps.is_empty() or @chain.worst_case <= @allowance
+  claim @rungs.all_distinct(rung => rung.mode) and @promised.all_distinct(step => step.mode)
+  claim every step in @promised {
+    step.attempts == 1
+      and step.attempt_time > 0s
+      and not @chain.has_mode(step.mode)
+      and is_from(step, @rungs)
   }
 
-  spec lead = (old @steps).size
-  spec spare = allowance - old @worst_case - (best.attempt_time else 0s)
+  claim every step in @chain.steps {
+    step.attempts <= @attempts_per_mode and is_from(step, @rungs)
+  }
+  claim @chain.has_all_retries(@attempts_per_mode, @time_left)
 
-  claim @extends(old self, unused, most, allowance)
-  claim lead < @steps.size <= 3 and is_step_of(@steps[lead], best)
-  claim allowance - spare <= @worst_case <= allowance - @time_owed(rescue)
-  claim @has_all_retries(most, allowance - @time_owed(rescue))
-  claim has_most_reliable(self, unused, spare - (rescue?.attempt_time else 0s))
+// The draft starts with the trial, if there is one.
+fn Draft.new(
+  rungs: [Rung],
+  trial: Trial?,
+  allowance: Duration,
+  attempts_per_mode: Attempts,
+) -> Draft {
+  proved require rungs.all_distinct(rung => rung.mode)
+  proved require if trial?.rung is some(rung) { rungs.has(rung) and rung.fits(allowance) }
 
-  // One attempt in a more reliable mode is worth more than another in the one that has just failed,
-  // so its time is set aside before the best mode gets a second.
-  most_reliable = most_reliable_after(best, rescue, unused, allowance - @worst_case)
-  before_most_reliable = if most_reliable == rescue {
-    allowance
-  } else {
-    allowance - @time_owed(most_reliable)
+  var chain = Chain { is_sample: trial?.kind == :sample, is_head_start: trial?.kind == :head_start }
+  if trial?.rung is some(rung) { chain.push(one_attempt(rung)) }
+  Draft { rungs, allowance, attempts_per_mode, chain, time_left: allowance - chain.worst_case }
+}
+
+// Returns the first mode of the ranking that could have the next step.
+fn Draft.highest_ranked(self) -> Rung? { @rungs.first_where(rung => @can_add(rung)) }
+
+// Returns the most reliable mode that could have a step, which may be the best itself.
+fn Draft.most_reliable(self, best: Rung) -> Rung {
+  claim result == best or (@rungs.has(result) and @can_add(result))
+  claim every other in @rungs {
+    if @can_add(other) { other.stats.success_ppm <= result.stats.success_ppm }
   }
 
-  early_limit = before_most_reliable - @time_owed(rescue)
-  @add(best, most, early_limit)
-  prove if most_reliable is some(rung) { @can_add(rung, allowance) }
-
-  // A trial takes the runner-up's place, so that a chain never has more than four steps. The
-  // most reliable mode or the rescue may be the runner-up, and then a worse one shouldn't go before
-  // it.
-  runner_up = unused.first_where(
-    rung => rung == most_reliable or rung == rescue or @can_add(rung, early_limit)
-  )
-  if not has_trial(self) and runner_up is some(rung) and rung != most_reliable {
-    @add(rung, most, @limit_for(rung, rescue, before_most_reliable))
-  }
-
-  prove @has_all_retries(most, before_most_reliable - @time_owed(rescue))
-  prove if most_reliable is some(rung) { @can_add(rung, allowance) }
-  if most_reliable is some(rung) { @add(rung, most, @limit_for(rung, rescue, allowance)) }
-  prove unused.has(most_reliable else best) and @has_mode((most_reliable else best).mode)
-}
-
-// The rates lag behind a sudden fade, so the last resort goes by speed alone.
-fn Chain.add_last_resort(edit self, rungs: [Rung], most: Attempts, allowance: Duration) {
-  claim @extends(old self, rungs, most, allowance) and @steps.size <= (old @steps).size + 1
-  claim if (old self).has_all_retries(most, allowance) { @has_all_retries(most, allowance) }
-  claim has_last_resort(self, rungs, allowance)
-
-  usable = rungs.filter(rung => @has_mode(rung.mode) or @has_room(rung, allowance))
-  if usable.min_by(rung => rung.bits_per_second) is some(slowest) { @add(slowest, most, allowance) }
-}
-
-// Returns the slowest mode that fits after one attempt in the best, if it's slower than both that
-// and the trial.
-fn slowest_after(trial: Rung?, best: Rung, rungs: [Rung], time: Duration) -> Rung? {
-  spare = time - try best.attempt_time
-  speed = min(best.bits_per_second, (trial else best).bits_per_second)
-  slower = rungs.filter(rung => rung.bits_per_second < speed and rung.fits(spare))
-  slower.min_by(rung => rung.bits_per_second)
-}
-
-// Returns the most reliable mode that's more reliable than the best, and fits after one attempt in
-// that. It may be the rescue, but can't take the rescue's time.
-fn most_reliable_after(best: Rung, rescue: Rung?, rungs: [Rung], time: Duration) -> Rung? {
-  proved require if rescue is some(rung) { fits_after(best, rung, time) }
-
-  claim if result is some(rung) { rungs.has(rung) and fits_after(best, rung, time) }
-  claim every other in rungs {
-    if best.attempt_time is some(first)
-        and other.fits(time - first - (rescue?.attempt_time else 0s)) {
-      other.stats.success_ppm <= (result else best).stats.success_ppm
+  var found = best
+  for at, rung in @rungs {
+    invariant found == best or (@rungs.has(found) and @can_add(found))
+    invariant every other in @rungs[..at] {
+      if @can_add(other) { other.stats.success_ppm <= found.stats.success_ppm }
     }
+
+    if reliability(rung) > reliability(found) and @can_add(rung) { found = rung }
   }
 
-  spare = time - try best.attempt_time
-  unclaimed = spare - (rescue?.attempt_time else 0s)
-  more_reliable = rungs.filter(
-    rung => reliability(rung) > reliability(best) and (rung == rescue or rung.fits(unclaimed))
-  )
-  more_reliable.max_by(reliability)
+  found
 }
 
 fn reliability(rung: Rung) -> (Int, Int) { (rung.stats.success_ppm, -rung.bits_per_second) }
 
+// Returns the slowest mode that has a step or could have one. That's the last resort, which goes by
+// speed alone because the rates lag behind a sudden fade.
+fn Draft.slowest(self) -> Rung? {
+  claim @is_slowest_of(result, @rungs.size)
+
+  var found: Rung? = none
+  for at, rung in @rungs {
+    invariant @is_slowest_of(found, at)
+
+    if found is some(rival) and rival.bits_per_second <= rung.bits_per_second { continue }
+    if @can_use(rung) { found = rung }
+  }
+
+  found
+}
+
+fn Draft.can_use(self, rung: Rung) -> Bool { @chain.has_mode(rung.mode) or @can_add(rung) }
+
+// A mode gets only one step, and can't take time that's set aside for another.
+fn Draft.can_add(self, rung: Rung) -> Bool {
+  @is_promised(rung.mode) or (rung.fits(@time_left) and not @chain.has_mode(rung.mode))
+}
+
+fn Draft.is_promised(self, mode: Int) -> Bool { @promised.any(step => step.mode == mode) }
+
+// Sets time aside for one attempt in a mode, unless it has that time already.
+fn Draft.set_aside(edit self, rung: Rung) {
+  proved require @rungs.has(rung)
+
+  spec is_new = (old self).can_add(rung) and not (old self).is_promised(rung.mode)
+
+  claim @follows(old self) and @chain == old @chain
+  claim @time_left == old @time_left - if is_new { rung.attempt_time else 0s } else { 0s }
+  claim every mode: Int {
+    @is_promised(mode) == ((old self).is_promised(mode) or (is_new and mode == rung.mode))
+  }
+
+  if @is_promised(rung.mode) or not @can_add(rung) { return }
+  step = one_attempt(rung)
+  @promised.push(step)
+  @time_left -= step.attempt_time
+}
+
+// Gives a mode its step, if it can have one, with as many retries as the time left holds.
+fn Draft.add(edit self, rung: Rung) {
+  proved require @rungs.has(rung)
+
+  claim @follows(old self)
+  claim every mode: Int {
+    @is_promised(mode) == ((old self).is_promised(mode) and mode != rung.mode)
+  }
+
+  claim if (old self).can_add(rung) {
+    @chain.steps.last() is some(step)
+      and @chain.steps == old @chain.steps + [step]
+      and is_step_of(step, rung)
+      and @chain.has_mode(rung.mode)
+  } else {
+    @chain == old @chain
+  }
+
+  @set_aside(rung)
+  at = @promised.find_where(step => step.mode == rung.mode) else return
+  var step = @promised.remove(at)
+  retries = min(@attempts_per_mode - 1, @time_left / step.attempt_time)
+  step.attempts += retries
+  @time_left -= step.attempt_time * retries
+  @chain.push(step)
+}
+
+fn one_attempt(rung: Rung) -> Step {
+  attempt_time = rung.attempt_time else panic("a rung that fits has an attempt time")
+  Step { mode: rung.mode, attempts: 1, attempt_time }
+}
+
 fn Chain.has_mode(self, mode: Int) -> Bool { @steps.any(step => step.mode == mode) }
 
-fn Chain.has_room(self, rung: Rung, limit: Duration) -> Bool { rung.fits(limit - @worst_case) }
+fn Chain.push(edit self, step: Step) {
+  proved require step.attempt_time > 0s and not @has_mode(step.mode)
+  proved require @worst_case.micros() + step.attempts * step.attempt_time.micros() <= 1 << 60
 
-fn Chain.can_add(self, rung: Rung, limit: Duration) -> Bool {
-  @has_room(rung, limit) and not @has_mode(rung.mode)
-}
-
-// The time to set aside for a rung, which is one attempt until it has its step.
-fn Chain.time_owed(self, wanted: Rung?) -> Duration {
-  if wanted is some(rung) and not @has_mode(rung.mode) {
-    rung.attempt_time else panic("a rung that fits has an attempt time")
-  } else {
-    0s
-  }
-}
-
-// When a rung's attempts have to end, so that the rescue can still end within the limit.
-fn Chain.limit_for(self, rung: Rung, rescue: Rung?, limit: Duration) -> Duration {
-  if rung == rescue { limit } else { limit - @time_owed(rescue) }
-}
-
-// Adds as many attempts as end within the limit, up to the most. A mode gets only one step.
-fn Chain.add(edit self, rung: Rung, most: Attempts, limit: Duration) {
-  claim @worst_case <= max(old @worst_case, limit)
-  claim @is_sample == old @is_sample and @is_head_start == old @is_head_start
-  claim (old @steps).is_prefix_of(@steps)
-  claim every mode: Int {
-    if (old self).has_mode(mode) { @has_mode(mode) }
-  }
-
-  claim if (old self).can_add(rung, limit) {
-    @steps.last() is some(step)
-      and @steps == old @steps + [step]
-      and is_step_of(step, rung)
-      and step.attempts <= most
-      and (step.attempts == most or step.attempt_time > limit - @worst_case)
-  } else {
-    self == old self
-  }
-
-  if not @can_add(rung, limit) { return }
-  attempt_time = rung.attempt_time else panic("a rung that fits has an attempt time")
-  attempts = min(most, (limit - @worst_case) / attempt_time)
-  @steps.push(Step { mode: rung.mode, attempts, attempt_time })
-  @worst_case += attempt_time * attempts
+  @steps.push(step)
+  @worst_case += step.attempt_time * step.attempts
 }
 
 spec fn is_step_of(step: Step, rung: Rung) -> Bool {
   step.mode == rung.mode and rung.attempt_time == step.attempt_time
+}
+
+spec fn is_from(step: Step, rungs: [Rung]) -> Bool {
+  any rung in rungs { is_step_of(step, rung) }
 }
 
 spec fn fits_after(best: Rung, other: Rung, time: Duration) -> Bool {
@@ -271,33 +301,17 @@ pub spec fn leaves_room_for_best(rung: Rung, rungs: [Rung], allowance: Duration)
   best_that_fits(rungs, allowance) is some(best) and fits_after(rung, best, allowance)
 }
 
-// Whether steps were only added at the end, from these rungs and within these limits.
-spec fn Chain.extends(self, before: Chain, rungs: [Rung], most: Int, limit: Duration) -> Bool {
-  @is_sample == before.is_sample
-    and @is_head_start == before.is_head_start
-    and @worst_case <= max(before.worst_case, limit)
-    and before.steps.is_prefix_of(@steps)
-    and (every mode: Int {
-      if before.has_mode(mode) { @has_mode(mode) }
-    })
-    and every at in before.steps.size..@steps.size {
-      @steps[at].attempts <= most and any rung in rungs { is_step_of(@steps[at], rung) }
-    }
-}
-
-// Whether each step but a trial has the most attempts, or else another would end past the limit.
-spec fn Chain.has_all_retries(self, most: Int, limit: Duration) -> Bool {
+// Whether each step but a trial has the most attempts, or else another wouldn't fit this time.
+spec fn Chain.has_all_retries(self, most: Int, time: Duration) -> Bool {
   every at, step in @steps {
-    (has_trial(self) and at == 0)
-      or step.attempts == most
-      or step.attempt_time > limit - @worst_case
+    (has_trial(self) and at == 0) or step.attempts == most or step.attempt_time > time
   }
 }
 
 // Whether no rung that's slower than all of the chain's would fit in the time left over.
 pub spec fn has_last_resort(chain: Chain, rungs: [Rung], limit: Duration) -> Bool {
   every other in rungs {
-    if chain.has_room(other, limit) {
+    if other.fits(limit - chain.worst_case) {
       any rung in rungs {
         chain.has_mode(rung.mode) and rung.bits_per_second <= other.bits_per_second
       }
