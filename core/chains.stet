@@ -79,15 +79,15 @@ pub fn build(
 
   // One attempt in a fallback is worth more than another in the mode that has just failed. So time
   // is set aside for these, in this order, before any mode gets a retry.
-  draft.set_aside(best)
+  draft.set_time_aside(best)
   spec with_best = draft
-  if is_in_trouble and draft.slowest() is some(last_resort) and is_slower(last_resort, trial) {
-    draft.set_aside(last_resort)
+  if is_in_trouble and draft.slowest() is some(last_resort) and is_slower_than(last_resort, trial) {
+    draft.set_time_aside(last_resort)
   }
 
   spec with_last_resort = draft
   most_reliable = draft.most_reliable(best)
-  draft.set_aside(most_reliable)
+  draft.set_time_aside(most_reliable)
 
   // The steps come behind any trial. That takes the runner-up's place, so there are four at most.
   draft.add(best)
@@ -96,11 +96,14 @@ pub fn build(
   spec before_last = draft
   if draft.slowest() is some(last_resort) { draft.add(last_resort) }
 
+  // The rest is proof. Each mode that had time set aside got its step, so none of that is wasted.
   prove before_last.follows(with_best)
   prove before_last.chain.has_mode(most_reliable.mode) and before_last.chain.has_mode(best.mode)
   prove draft.follows(with_best)
-  prove every mode: Int { not draft.is_promised(mode) }
+  prove every mode: Int { not draft.has_time_set_aside(mode) }
   proof nothing_is_set_aside(draft)
+
+  // The best mode is right behind any trial, so the spare time is what its first attempt left.
   spec lead = start.chain.steps.size
   prove draft.chain.steps.size > lead and is_step_of(draft.chain.steps[lead], best)
   prove if trial?.rung is some(rung) {
@@ -108,8 +111,10 @@ pub fn build(
   }
 
   prove spare_time(draft.chain, allowance) == with_best.time_left
+
+  // The most reliable mode could have any of it that wasn't set aside for the last resort.
   prove has_most_reliable(draft.chain, rungs, with_last_resort.time_left)
-  spec slowest = if with_best.slowest() is some(rung) and is_slower(rung, trial) {
+  spec slowest = if with_best.slowest() is some(rung) and is_slower_than(rung, trial) {
     rung
   } else {
     trial?.rung else best
@@ -125,8 +130,8 @@ pub fn build(
   draft.chain
 }
 
-// Whether a mode is slower than the trial's, if there is one.
-fn is_slower(rung: Rung, trial: Trial?) -> Bool {
+// A last resort that's no slower than the trial would add nothing, so it gets no time set aside.
+fn is_slower_than(rung: Rung, trial: Trial?) -> Bool {
   trial?.rung is not some(first) or rung.bits_per_second < first.bits_per_second
 }
 
@@ -136,18 +141,18 @@ type Draft {
   allowance: Duration,
   attempts_per_mode: Attempts,
   chain: Chain,
-  // The time that's set aside: one attempt in each mode that's still to get its step.
-  promised: List<Step> = [],
+  // One attempt in each mode that has time set aside, and is still to get its step.
+  set_aside: List<Step> = [],
   time_left: Duration,
 }
   claim @chain.worst_case.micros()
-      + @promised.sum(step => step.attempt_time.micros())
+      + @set_aside.sum(step => step.attempt_time.micros())
       + @time_left.micros()
     == @allowance.micros()
-  claim @time_left >= 0s or (@chain.steps.is_empty() and @promised.is_empty())
+  claim @time_left >= 0s or (@chain.steps.is_empty() and @set_aside.is_empty())
   claim @chain.steps.is_empty() or @chain.worst_case <= @allowance
-  claim @rungs.all_distinct(rung => rung.mode) and @promised.all_distinct(step => step.mode)
-  claim every step in @promised {
+  claim @rungs.all_distinct(rung => rung.mode) and @set_aside.all_distinct(step => step.mode)
+  claim every step in @set_aside {
     step.attempts == 1
       and step.attempt_time > 0s
       and not @chain.has_mode(step.mode)
@@ -185,12 +190,7 @@ fn Draft.most_reliable(self, best: Rung) -> Rung {
   }
 
   var found = best
-  for at, rung in @rungs {
-    invariant found == best or (@rungs.has(found) and @can_add(found))
-    invariant every other in @rungs[..at] {
-      if @can_add(other) { other.stats.success_ppm <= found.stats.success_ppm }
-    }
-
+  for rung in @rungs {
     if reliability(rung) > reliability(found) and @can_add(rung) { found = rung }
   }
 
@@ -205,9 +205,7 @@ fn Draft.slowest(self) -> Rung? {
   claim @is_slowest_of(result, @rungs.size)
 
   var found: Rung? = none
-  for at, rung in @rungs {
-    invariant @is_slowest_of(found, at)
-
+  for rung in @rungs {
     if found is some(rival) and rival.bits_per_second <= rung.bits_per_second { continue }
     if @can_use(rung) { found = rung }
   }
@@ -219,26 +217,27 @@ fn Draft.can_use(self, rung: Rung) -> Bool { @chain.has_mode(rung.mode) or @can_
 
 // A mode gets only one step, and can't take time that's set aside for another.
 fn Draft.can_add(self, rung: Rung) -> Bool {
-  @is_promised(rung.mode) or (rung.fits(@time_left) and not @chain.has_mode(rung.mode))
+  @has_time_set_aside(rung.mode) or (rung.fits(@time_left) and not @chain.has_mode(rung.mode))
 }
 
-fn Draft.is_promised(self, mode: Int) -> Bool { @promised.any(step => step.mode == mode) }
+fn Draft.has_time_set_aside(self, mode: Int) -> Bool { @set_aside.any(step => step.mode == mode) }
 
 // Sets time aside for one attempt in a mode, unless it has that time already.
-fn Draft.set_aside(edit self, rung: Rung) {
+fn Draft.set_time_aside(edit self, rung: Rung) {
   proved require @rungs.has(rung)
 
-  spec is_new = (old self).can_add(rung) and not (old self).is_promised(rung.mode)
+  spec is_new = (old self).can_add(rung) and not (old self).has_time_set_aside(rung.mode)
 
   claim @follows(old self) and @chain == old @chain
   claim @time_left == old @time_left - if is_new { rung.attempt_time else 0s } else { 0s }
   claim every mode: Int {
-    @is_promised(mode) == ((old self).is_promised(mode) or (is_new and mode == rung.mode))
+    @has_time_set_aside(mode)
+      == ((old self).has_time_set_aside(mode) or (is_new and mode == rung.mode))
   }
 
-  if @is_promised(rung.mode) or not @can_add(rung) { return }
+  if @has_time_set_aside(rung.mode) or not @can_add(rung) { return }
   step = one_attempt(rung)
-  @promised.push(step)
+  @set_aside.push(step)
   @time_left -= step.attempt_time
 }
 
@@ -248,7 +247,7 @@ fn Draft.add(edit self, rung: Rung) {
 
   claim @follows(old self)
   claim every mode: Int {
-    @is_promised(mode) == ((old self).is_promised(mode) and mode != rung.mode)
+    @has_time_set_aside(mode) == ((old self).has_time_set_aside(mode) and mode != rung.mode)
   }
 
   claim if (old self).can_add(rung) {
@@ -260,9 +259,9 @@ fn Draft.add(edit self, rung: Rung) {
     @chain == old @chain
   }
 
-  @set_aside(rung)
-  at = @promised.find_where(step => step.mode == rung.mode) else return
-  var step = @promised.remove(at)
+  @set_time_aside(rung)
+  at = @set_aside.find_where(step => step.mode == rung.mode) else return
+  var step = @set_aside.remove(at)
   retries = min(@attempts_per_mode - 1, @time_left / step.attempt_time)
   step.attempts += retries
   @time_left -= step.attempt_time * retries
@@ -278,6 +277,8 @@ fn Chain.has_mode(self, mode: Int) -> Bool { @steps.any(step => step.mode == mod
 
 fn Chain.push(edit self, step: Step) {
   proved require step.attempt_time > 0s and not @has_mode(step.mode)
+
+  // The sum has to fit a Duration.
   proved require @worst_case.micros() + step.attempts * step.attempt_time.micros() <= 1 << 60
 
   @steps.push(step)

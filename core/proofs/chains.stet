@@ -39,7 +39,7 @@ spec fn Draft.is_slowest_of(self, found: Rung?, count: Int) -> Bool {
 proof fn highest_ranked_is_best(draft: Draft, trial: Trial?) {
   spec best = draft.highest_ranked()
 
-  require draft.promised.is_empty()
+  require draft.set_aside.is_empty()
   require if trial?.rung is some(rung) {
     draft.chain.steps.size == 1
       and is_step_of(draft.chain.steps[0], rung)
@@ -63,9 +63,9 @@ proof fn highest_ranked_is_best(draft: Draft, trial: Trial?) {
 
 // Once each mode that had time set aside has its step, the time left is the chain's time left over.
 proof fn nothing_is_set_aside(draft: Draft) {
-  require every mode: Int { not draft.is_promised(mode) }
+  require every mode: Int { not draft.has_time_set_aside(mode) }
 
   claim draft.time_left == draft.allowance - draft.chain.worst_case
 
-  if draft.promised.first() is some(step) { prove draft.is_promised(step.mode) }
+  if draft.set_aside.first() is some(step) { prove draft.has_time_set_aside(step.mode) }
 }
