@@ -102,6 +102,8 @@ pub fn build(
   prove draft.follows(with_best)
   prove every mode: Int { not draft.has_time_set_aside(mode) }
   proof nothing_is_set_aside(draft)
+  prove draft.attempts_per_mode == attempts_per_mode and draft.allowance == allowance
+  prove identical(draft.rungs, rungs)
 
   // The best mode is right behind any trial, so the spare time is what its first attempt left.
   spec lead = start.chain.steps.size

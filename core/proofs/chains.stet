@@ -4,7 +4,7 @@ part of chains
 
 // Whether this draft could come from an earlier one, by setting time aside and adding steps.
 spec fn Draft.follows(self, before: Draft) -> Bool {
-  @rungs == before.rungs
+  identical(@rungs, before.rungs)
     and @allowance == before.allowance
     and @attempts_per_mode == before.attempts_per_mode
     and @chain.is_sample == before.chain.is_sample
